@@ -1,0 +1,17 @@
+# Notes
+
+## Open questions
+- SPEC.md names two kinds of customer. There's a third here, the follower, who acts on the public record alone. Is that wanted?
+- "Their own needs" is taken to include a mood for each hour: a point more on the price, a lot more, and a side to take when nothing else decides it. Moods are dealt before the round, without regard to the dice. Without them, two offers would give anyone away.
+- "Must trade whatever the price" is taken to mean that a forced customer offers their side at every visit, whatever it's worth, and pays more after a pass. The player may still refuse them all day.
+
+## Rules that must always hold
+1. The dice never change once a round has begun, and nor does who saw which.
+2. Customers act only on the dice they've seen, their own needs and the public record.
+3. My final profit is exactly the sum of each trade's gain or loss against the true total, and what I earned from each kind of customer adds up to it.
+4. When I accept, I get exactly the offer that I was shown. When I pass, nothing is traded. The board keeps both, and never rewrites them.
+5. Nothing but the customers' offers gives away the dice, or who is who, before the closing bell.
+6. Eagerness is honest evidence: an insider never offers a trade that they expect to lose on, and a forced customer never changes sides.
+7. Reading the customers pays better than accepting or refusing blindly.
+
+## Other rules
