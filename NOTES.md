@@ -15,3 +15,6 @@
 7. Reading the customers pays better than accepting or refusing blindly.
 
 ## Other rules
+- An insider values each die that they haven't seen at 3.5. They come back a lot bigger after each of their first two trades, but only if their estimate is at least 2 from 21.
+- A forced customer adds a lot after a pass, and a point for each of up to two passes in a row. A trade resets both.
+- A follower weighs the last three offers by other customers, by their lots, whether or not they were accepted.
