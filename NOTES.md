@@ -18,3 +18,4 @@
 - An insider values each die that they haven't seen at 3.5. They come back a lot bigger after each of their first two trades, but only if their estimate is at least 2 from 21.
 - A forced customer adds a lot after a pass, and a point for each of up to two passes in a row. A trade resets both.
 - A follower weighs the last three offers by other customers, by their lots, whether or not they were accepted.
+- The sixth customer is an insider in half of all rounds, and forced or a follower in a quarter each. Two insiders may have seen the same die.

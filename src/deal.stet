@@ -1,0 +1,129 @@
+// Everything that chance decides, all of it before the round begins.
+import arrays
+import random { Rng }
+import ./book { Entry, Offer, Seat, Side, seat_count }
+import ./customer { Kind, Mood, Motive, Need, Reason, reason_for }
+import ./dice { Dice, Glimpse, dice_count, glimpse_of }
+
+pub const hour_count = 5
+pub const visit_count = hour_count * seat_count
+
+const names: List<Text> = [
+  "Ada", "Boris", "Cleo", "Dev", "Edith", "Femi", "Greta", "Hugo", "Imani", "Jonas", "Keiko",
+  "Luis", "Mabel", "Nils", "Odile", "Priya", "Rosa", "Samir", "Tess", "Uma", "Viktor", "Wen",
+]
+
+pub data Customer { name: Text, motive: Motive, moods: [Mood; hour_count] }
+
+// `queues` has the order in which the customers come to the desk in each hour.
+pub data Deal {
+  dice: Dice,
+  customers: [Customer; seat_count],
+  queues: [[Seat; seat_count]; hour_count],
+}
+
+// Deals one of a seed's rounds. The same seed and number always give the same deal.
+pub fn Deal.new(seed: Int, round_number: Int) -> Deal {
+  var rng = random.stream(seed, round_number)
+  dice: Dice = arrays.filled_by(_ => rng.between(1, 6))
+
+  // The sixth kind varies, so that the last customer can't be named by elimination.
+  extras: [Kind; 4] = [:insider, :insider, :forced, :follower]
+  var kinds = [Kind.insider, :insider, :forced, :forced, :follower, extras[rng.below(4)]]
+  rng.shuffle(edit kinds)
+
+  var unused_names = copy names
+  customers = arrays.map(kinds, kind => Customer {
+    name: unused_names.remove(rng.below(unused_names.size)),
+    motive: random_motive(edit rng, kind),
+    moods: arrays.filled_by(_ => random_mood(edit rng)),
+  })
+
+  Deal { dice, customers, queues: arrays.filled_by(_ => random_queue(edit rng)) }
+}
+
+fn random_motive(edit rng: Rng, kind: Kind) -> Motive {
+  match kind {
+    :insider => {
+      var peek = [true, true, true, rng.below(2) == 0, false, false]
+      rng.shuffle(edit peek)
+      :insider(peek)
+    }
+    :forced => :forced(Need { side: random_side(edit rng), lots: rng.between(1, 3) })
+    :follower => :follower
+  }
+}
+
+fn random_mood(edit rng: Rng) -> Mood {
+  Mood { extra_eagerness: rng.below(2), extra_lots: rng.below(2), hunch: random_side(edit rng) }
+}
+
+fn random_side(edit rng: Rng) -> Side {
+  if rng.below(2) == 0 { :buy } else { :sell }
+}
+
+fn random_queue(edit rng: Rng) -> [Seat; seat_count] {
+  var queue: [Seat; seat_count] = [0, 1, 2, 3, 4, 5]
+  rng.shuffle(edit queue)
+  queue
+}
+
+// Who makes the visit that follows those in `record`.
+pub fn Deal.next_seat(self, record: [Entry]) -> Seat {
+  require record.size < visit_count
+
+  @queues[record.size / seat_count][record.size % seat_count]
+}
+
+pub fn Deal.glimpse(self, seat: Seat) -> Glimpse {
+  glimpse_of(@dice, @customers[seat].motive.peek())
+}
+
+pub fn Deal.next_reason(self, record: [Entry]) -> Reason {
+  require record.size < visit_count
+
+  seat = @next_seat(record)
+  reason_for(@customers[seat].motive, seat, @glimpse(seat), record)
+}
+
+pub fn Deal.next_offer(self, record: [Entry]) -> Offer {
+  require record.size < visit_count
+  spec motive = @customers[@next_seat(record)].motive
+
+  // An insider only makes offers that they expect to win on.
+  claim if motive is :insider(peek) {
+    match result.side {
+      :buy => 2 * result.price < twice_expected_total(@dice, peek)
+      :sell => 2 * result.price > twice_expected_total(@dice, peek)
+    }
+  }
+
+  // A forced customer keeps to their side, and pays for it, whatever has happened.
+  claim if motive is :forced(need) {
+    result.side == need.side
+      and result.lots >= need.lots
+      and if need.side is :buy { result.price > 21 } else { result.price < 21 }
+  }
+
+  @next_reason(record).offer(@customers[@next_seat(record)].moods[record.size / seat_count])
+}
+
+spec fn twice_expected_total(dice: Dice, peek: dice.Peek) -> Int {
+  range_list(0, 6).sum(i => if peek[i] { 2 * dice[i] } else { 7 })
+}
+
+// Change the dice that a customer hasn't seen, and everything about the other customers. Given the
+// same public record, the customer makes the same offer.
+pub proof fn offers_use_only_what_is_known(a: Deal, b: Deal, record: List<Entry>, seat: Seat) {
+  require record.size < visit_count
+  require a.next_seat(record) == seat, b.next_seat(record) == seat
+  require a.customers[seat].motive == b.customers[seat].motive
+  require a.customers[seat].moods == b.customers[seat].moods
+  require if a.customers[seat].motive is :insider(peek) {
+    every i in 0..dice_count {
+      if peek[i] { a.dice[i] == b.dice[i] }
+    }
+  }
+
+  claim a.next_offer(record) == b.next_offer(record)
+}
