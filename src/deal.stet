@@ -10,7 +10,7 @@ pub const visit_count = hour_count * seat_count
 
 const names: List<Text> = [
   "Ada", "Boris", "Cleo", "Dev", "Edith", "Femi", "Greta", "Hugo", "Imani", "Jonas", "Keiko",
-  "Luis", "Mabel", "Nils", "Odile", "Priya", "Rosa", "Samir", "Tess", "Uma", "Viktor", "Wen",
+  "Luis", "Mabel", "Nils", "Odile", "Priya", "Rosa", "Samir", "Tess", "Uma", "Vera", "Wen",
 ]
 
 pub data Customer { name: Text, motive: Motive, moods: [Mood; hour_count] }

@@ -1,0 +1,30 @@
+import ./customer { Mood, Motive, Need }
+import ./deal { Customer, Deal, visit_count }
+import ./outcome { Outcome }
+import ./round { Round }
+
+pub type Answers = [Bool; visit_count]
+
+pub fn played(dealt: Deal, answers: Answers) -> Outcome {
+  var current = Round.new(dealt)
+  for is_accepted in answers { current.answer(is_accepted) }
+  current.outcome() else panic("the bell should have rung")
+}
+
+fn calm(name: Str, motive: Motive) -> Customer { Customer { name, motive, moods: [Mood {}; 5] } }
+
+// The total is 16. Ada expects 15.5 and Dev 21.5, and everyone comes in seat order.
+pub fn low_deal() -> Deal {
+  Deal {
+    dice: [1, 2, 2, 6, 4, 1],
+    customers: [
+      calm("Ada", :insider([true, true, true, false, false, false])),
+      calm("Boris", :forced(Need { side: :buy, lots: 2 })),
+      calm("Cleo", :follower),
+      calm("Dev", :insider([false, false, false, true, true, true])),
+      calm("Edith", :forced(Need { side: :sell, lots: 1 })),
+      calm("Vera", :forced(Need { side: :buy, lots: 3 })),
+    ],
+    queues: [[0, 1, 2, 3, 4, 5]; 5],
+  }
+}

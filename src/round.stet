@@ -1,0 +1,53 @@
+// A round in play. It keeps the deal to itself until the closing bell.
+import ./book { Book, Entry, Offer, Seat }
+import ./deal { Deal, visit_count }
+import ./outcome { Outcome }
+
+// A customer who is waiting for an answer.
+pub data Visit { seat: Seat, offer: Offer }
+
+pub type Round { deal: Deal, pub readonly book: Book }
+  claim @book.entries.size <= visit_count
+
+  // The dice never change, and nor does who saw which.
+  claim every method { @deal == old @deal }
+
+pub fn Round.new(take dealt: Deal) -> Round {
+  claim result.deal == old dealt and result.book.entries.is_empty()
+
+  Round { deal: dealt, book: Book.new() }
+}
+
+pub fn Round.name(self, seat: Seat) -> Str { @deal.customers[seat].name }
+
+// Returns none once the bell has rung.
+pub fn Round.visit(self) -> Visit? {
+  claim (result is none) == (@book.entries.size == 30)
+  claim if result is some(visit) {
+    visit.seat == @deal.next_seat(@book.entries) and visit.offer == @deal.next_offer(@book.entries)
+  }
+
+  if @book.entries.size == visit_count { return none }
+  Visit { seat: @deal.next_seat(@book.entries), offer: @deal.next_offer(@book.entries) }
+}
+
+pub fn Round.answer(edit self, is_accepted: Bool) {
+  require @book.entries.size < visit_count
+
+  // Exactly the offer that was on the desk is recorded, after all that was there.
+  claim (old self).visit() is some(shown)
+    and @book.entries
+      == old @book.entries + [Entry { seat: shown.seat, offer: shown.offer, is_accepted }]
+
+  visit = @visit() else panic("a customer is waiting until the bell rings")
+  @book.record(Entry { seat: visit.seat, offer: visit.offer, is_accepted })
+}
+
+// This is the only way to the dice and the customers' motives.
+pub fn Round.outcome(self) -> Outcome? {
+  claim (result is not none) == (@book.entries.size == 30)
+  claim if result is some(shown) { shown.deal == @deal and shown.book.entries == @book.entries }
+
+  if @book.entries.size < visit_count { return none }
+  Outcome { deal: @deal, book: @book }
+}
