@@ -19,3 +19,4 @@
 - A forced customer adds a lot after a pass, and a point for each of up to two passes in a row. A trade resets both.
 - A follower weighs the last three offers by other customers, by their lots, whether or not they were accepted.
 - The sixth customer is an insider in half of all rounds, and forced or a follower in a quarter each. Two insiders may have seen the same die.
+- A round's profit goes in the bank when its last die is turned. A round that's left before then doesn't count, and nothing is saved between sittings.

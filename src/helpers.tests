@@ -1,3 +1,4 @@
+import extra/term_ui as ui
 import ./customer { Mood, Motive, Need }
 import ./deal { Customer, Deal, visit_count }
 import ./outcome { Outcome }
@@ -27,4 +28,17 @@ pub fn low_deal() -> Deal {
     ],
     queues: [[0, 1, 2, 3, 4, 5]; 5],
   }
+}
+
+// The low deal after these answers, each a y or an n.
+pub fn low_round(answers: Str) -> Round {
+  var current = Round.new(low_deal())
+  for answer in answers.chars { current.answer(answer == 'y') }
+  current
+}
+
+// What a view draws, with each run of spaces squeezed to one.
+pub fn drawn(view: fn(edit ui.ViewProvider)) -> Text {
+  var session = ui.Session.new((80, 24))
+  session.render(view).text().lines().map(row => row.words().list().join(" ")).join("\n")
 }

@@ -18,6 +18,8 @@ pub fn Round.new(take dealt: Deal) -> Round {
   Round { deal: dealt, book: Book.new() }
 }
 
+pub spec fn Round.is_same_deal(self, other: Round) -> Bool { @deal == other.deal }
+
 pub fn Round.name(self, seat: Seat) -> Str { @deal.customers[seat].name }
 
 // Returns none once the bell has rung.

@@ -1,0 +1,22 @@
+import ./helpers { drawn, low_round }
+
+fn desk_after(answers: Str) -> Text {
+  drawn((edit provider) => with ui.View = edit provider { show(low_round(answers)) })
+}
+
+test "the desk shows the offer, and the round's profit either way" {
+  desk = desk_after("y")  // The player has bought 3 at 19.
+  expect desk.contains("11:10 · Offer 2 of 30") and desk.contains("Boris wants to BUY 2 at 22 ! ")
+  expect desk.contains("If total is 13 17 21 25 29")
+  expect desk.contains("Accept 0 +4 +8 +12 +16")
+  expect desk.contains("Pass -18 -6 +6 +18 +30")
+}
+
+test "the desk says how a customer's offer has changed" {
+  expect desk_after("").contains("First visit.")
+  expect desk_after("ynnnnn").contains("Since you traded: 1 bigger.")
+  expect desk_after("nnnnnn").contains("Since you passed: no change.")
+  expect desk_after("nnnnnnn").contains("Since you passed: 1 bigger, 1 keener.")
+  expect desk_after("nnnnnnnn").contains("Since you passed: changed sides.")
+  expect desk_after("nnnnnnnynnnnn").contains("Since you traded: 1 smaller, 1 cooler.")
+}

@@ -1,0 +1,44 @@
+// The colors and bits of text that the screens share.
+import extra/term_ui as ui
+import extra/tui { Run, Style }
+import ./book { Offer, Side }
+
+pub const faint = Style { dim: true }
+pub const strong = Style { bold: true }
+
+// Green and red are kept for gains and losses.
+pub table side_style(side: Side) -> Style {
+  :buy  => Style { color: :cyan }
+  :sell => Style { color: :yellow }
+}
+
+pub fn plain(text: Str) -> Run { Run { text } }
+pub fn dim(text: Str) -> Run { Run { text, style: faint } }
+pub fn bold(text: Str) -> Run { Run { text, style: strong } }
+
+pub fn signed(number: Int) -> Text {
+  if number > 0 { "+{number}" } else { "{number}" }
+}
+
+pub fn money(amount: Int, width: Size = 0) -> Run {
+  color: tui.Color = if amount > 0 { :green } else if amount < 0 { :red } else { :usual }
+  Run { text: signed(amount).pad_start(width), style: Style { color } }
+}
+
+// Such as "SELL 3 at 19".
+pub fn terms(offer: Offer) -> Run {
+  text = "{offer.side.name.upper_ascii()} {offer.lots} at {offer.price}"
+  Run { text, style: Style { ..side_style(offer.side), bold: true } }
+}
+
+// One mark for each point that the customer gives up.
+pub fn eagerness_marks(offer: Offer) -> Text { "!".repeat(max(offer.eagerness(), 0)) }
+
+pub fn line(take runs: List<Run>) { ui.styled_text(runs, wraps: false) }
+
+pub fn box(title: Str, width: ui.Length = :fill, height: ui.Length = :fill, children: fn()) {
+  ui.panel(title, width: width, height: height, padding: (1, 0), border_style: faint, children)
+}
+
+// The desk opens at 11:00, and a customer comes every ten minutes.
+pub fn time_of_visit(visit: Size) -> Text { "{11 + visit / 6}:{visit % 6}0" }
