@@ -1,4 +1,6 @@
 // A sitting of several rounds, and how far the player has got. It knows nothing of the screen.
+import ./book { Seat, seat_count }
+import ./customer { Kind }
 import ./deal { Deal }
 import ./dice { dice_count }
 import ./outcome { Outcome }
@@ -7,11 +9,15 @@ import ./round { Round }
 // `trading` goes on past the bell, until the player asks for the dice. They then turn one by one.
 pub type Phase = trading | revealing(turned: Size) | results
 
+// The player's own notes on who is who. No customer sees them.
+pub type Guesses = [Kind?; seat_count]
+
 pub type App {
   pub readonly seed: Int,
   pub readonly round_number: Int = 1,
   pub readonly round: Round,
   pub readonly phase: Phase = :trading,
+  pub readonly guesses: Guesses = [none; seat_count],
   // The profit of each round whose dice have all been turned.
   pub readonly profits: List<Int> = [],
 }
@@ -27,6 +33,15 @@ pub fn App.new(seed: Int) -> App { App { seed, round: Round.new(Deal.new(seed, 1
 
 pub fn App.answer(edit self, is_accepted: Bool) {
   if @round.visit() is not none { @round.answer(is_accepted) }
+}
+
+pub fn App.change_guess(edit self, seat: Seat) {
+  @guesses[seat] = match @guesses[seat] {
+    none => :insider
+    some(:insider) => :forced
+    some(:forced) => :follower
+    some(:follower) => none
+  }
 }
 
 pub fn App.outcome(self) -> Outcome {
@@ -53,6 +68,7 @@ pub fn App.finish_reveal(edit self) {
 pub fn App.next_round(edit self) {
   if @phase is not :results { return }
   @phase = :trading
+  @guesses = [none; seat_count]
   @round_number += 1
   @round = Round.new(Deal.new(@seed, @round_number))
 }

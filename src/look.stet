@@ -2,6 +2,7 @@
 import extra/term_ui as ui
 import extra/tui { Run, Style }
 import ./book { Offer, Side }
+import ./customer { Kind }
 
 pub const faint = Style { dim: true }
 pub const strong = Style { bold: true }
@@ -10,6 +11,12 @@ pub const strong = Style { bold: true }
 pub table side_style(side: Side) -> Style {
   :buy  => Style { color: :cyan }
   :sell => Style { color: :yellow }
+}
+
+pub table kind_style(kind: Kind) -> Style {
+  :insider  => Style { color: :magenta, bold: true }
+  :forced   => Style { color: :numbered(33), bold: true }
+  :follower => Style { color: :numbered(208), bold: true }
 }
 
 pub fn plain(text: Str) -> Run { Run { text } }
@@ -23,6 +30,14 @@ pub fn signed(number: Int) -> Text {
 pub fn money(amount: Int, width: Size = 0) -> Run {
   color: tui.Color = if amount > 0 { :green } else if amount < 0 { :red } else { :usual }
   Run { text: signed(amount).pad_start(width), style: Style { color } }
+}
+
+pub fn kind_label(kind: Kind, width: Size = 8) -> Run {
+  Run { text: kind.name.pad_end(width), style: kind_style(kind) }
+}
+
+pub fn guess_label(guess: Kind?) -> Run {
+  if guess is some(kind) { kind_label(kind) } else { dim("-".pad_end(8)) }
 }
 
 // Such as "SELL 3 at 19".

@@ -2,6 +2,8 @@
 import arrays
 import extra/term_ui as ui
 import ./app { App }
+import ./board_view
+import ./book
 import ./desk_view
 import ./dice { Glimpse, dice_count, glimpse_of }
 import ./dice_view
@@ -9,6 +11,7 @@ import ./look { bold, box, dim, line, money, plain }
 
 const screen_columns = 80
 const screen_rows = 24
+const seat_keys: [Char; book.seat_count] = ['1', '2', '3', '4', '5', '6']
 const time_per_die = 450ms
 
 // This runs again after every key or timer, so the state changes only inside a handler.
@@ -22,7 +25,7 @@ pub fn show(edit app: App) {
     }
 
     if ui.is_pressed(:char('q'), help: "quit") { ui.quit() }
-    ui.row(padding: (1, 0), () => ui.key_help())
+    key_help(app)
   })
 }
 
@@ -35,6 +38,14 @@ fn centered(children: fn()) {
   })
 
   ui.spacer()
+}
+
+fn key_help(app: App) {
+  ui.row(gap: 2, padding: (2, 0), () => {
+    ui.key_help()
+    ui.spacer()
+    if app.phase is :trading { line([bold("1-6"), dim(" guess who is who")]) }
+  })
 }
 
 fn header(app: App) {
@@ -59,6 +70,8 @@ fn header(app: App) {
 fn trading_floor(app: App, glimpse: Glimpse) {
   dice_view.show(glimpse)
   desk_view.show(app.round)
+  board_view.show(app.round, app.guesses)
+  board_view.legend()
 }
 
 fn trading(edit app: App) {
@@ -68,6 +81,10 @@ fn trading(edit app: App) {
   } else {
     if ui.is_pressed(:char('y'), help: "accept") { app.answer(true) }
     if ui.is_pressed(:char('n'), help: "pass") { app.answer(false) }
+  }
+
+  for seat, key in seat_keys {
+    if ui.is_pressed(:char(key)) { app.change_guess(seat) }
   }
 }
 

@@ -58,3 +58,17 @@ test "the next round has a new deal, and the bank counts each round once" {
   expect player.app.profits
     == [1, 2].map(number => played(Deal.new(7, number), [true; 30]).profit())
 }
+
+test "a number key steps through the guesses, even after the bell" {
+  var player = Player.new()
+  _ = player.press("1223334444" + "n".repeat(30) + "6")
+  expect player.app.guesses == [:insider, :forced, :follower, none, none, :insider]
+}
+
+test "guesses are fixed by the reveal, and cleared for the next round" {
+  var player = Player.new()
+  _ = player.press("1" + "n".repeat(30) + " 1 1")
+  expect player.app.guesses[0] == :insider
+  _ = player.press("\r")
+  expect player.app.guesses[0] is none
+}

@@ -1,0 +1,68 @@
+// The board: a row for each customer, with every offer that they've made.
+import extra/tui { Run, Style }
+import ./app { Guesses }
+import ./book { Entry, Seat, seat_count }
+import ./deal { hour_count }
+import ./look {
+  box, dim, eagerness_marks, guess_label, line, plain, side_style, signed, time_of_visit,
+}
+import ./round { Round }
+
+// A heading, the customers and the border.
+pub const height = seat_count + 3
+
+const cell_width = 11
+
+pub fn show(current: Round, guesses: Guesses) {
+  record = current.book.entries
+  waiting = current.visit()
+  box("Board", height: :fixed(height), () => {
+    heading("Guess", "Net")
+    for seat in 0..seat_count {
+      own = record.filter(entry => entry.seat == seat)
+      var cells = own.map(entry => answered_cell(entry))
+      if waiting is some(visit) and visit.seat == seat {
+        cells.push(cell("?", visit.offer, Style { reverse: true }))
+      }
+
+      net = own
+        .filter(entry => entry.is_accepted)
+        .sum(entry => entry.offer.side.sign * entry.offer.lots)
+      who = name_label(seat, current.name(seat), waiting?.seat == seat)
+      row(who, guess_label(guesses[seat]), cells, plain(signed(net).pad_start(5)))
+    }
+  })
+}
+
+pub fn legend() {
+  line([dim("  S3@19 sell 3 at 19  B buy  ! eagerness  ✓ traded  · passed  Net their lots")])
+}
+
+fn heading(kind: Str, last: Str) {
+  hours =
+    List.filled_by(hour_count, hour => "  {time_of_visit(hour * seat_count)}".pad_end(cell_width))
+  line([dim("  Who   {kind.pad_end(8)}{hours.join("")}{last.pad_start(5)}")])
+}
+
+fn name_label(seat: Seat, name: Str, is_at_desk: Bool) -> Run {
+  Run { text: "{seat + 1} {name}".pad_end(8), style: Style { bold: is_at_desk } }
+}
+
+fn row(who: Run, kind: Run, cells: [Run], last: Run) {
+  var runs: List<Run> = [who, kind]
+  for offer in cells {
+    runs.extend([plain(" "), offer, plain(" ".repeat(cell_width - 1 - offer.text.char_count()))])
+  }
+
+  line(runs + [plain(" ".repeat((hour_count - cells.size) * cell_width)), last])
+}
+
+fn answered_cell(entry: Entry) -> Run {
+  cell(if entry.is_accepted { "✓" } else { "·" }, entry.offer, Style { bold: entry.is_accepted })
+}
+
+fn cell(mark: Str, offer: book.Offer, style: Style) -> Run {
+  side = if offer.side is :buy { "B" } else { "S" }
+  text = "{mark}{side}{offer.lots}@{offer.price}{eagerness_marks(offer)}"
+  Run { text, style: Style { ..style, color: side_style(offer.side).color } }
+}
