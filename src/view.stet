@@ -8,6 +8,7 @@ import ./desk_view
 import ./dice { Glimpse, dice_count, glimpse_of }
 import ./dice_view
 import ./look { bold, box, dim, line, money, plain }
+import ./tape_view
 
 const screen_columns = 80
 const screen_rows = 24
@@ -67,9 +68,26 @@ fn header(app: App) {
   })
 }
 
+// The top half of each screen: the dice over a panel, with the tape beside them.
+fn side_by_side(glimpse: Glimpse, panel: fn(), tape: fn()) {
+  ui.row(height: :fill, () => {
+    ui.column(width: :fill, () => {
+      dice_view.show(glimpse)
+      panel()
+    })
+
+    tape()
+  })
+}
+
 fn trading_floor(app: App, glimpse: Glimpse) {
-  dice_view.show(glimpse)
-  desk_view.show(app.round)
+  side_by_side(
+    glimpse,
+    () => desk_view.show(app.round),
+    () => {
+      tape_view.show(app.round, app.round.book.entries, app.round.visit(), none)
+    },
+  )
   board_view.show(app.round, app.guesses)
   board_view.legend()
 }

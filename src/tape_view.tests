@@ -1,0 +1,26 @@
+import ./helpers { Answers, drawn, low_round, played }
+
+fn tape(current: Round, total: Total?) -> Text {
+  drawn((edit provider) => with ui.View = edit provider {
+    show(current, current.book.entries, current.visit(), total)
+  })
+}
+
+test "each offer is at its price, with a small letter if it was passed" {
+  shown = tape(low_round("ynny"), none)
+  expect shown.contains("│19 A │") and shown.contains("│22 b │") and shown.contains("│21 ··cD·")
+  expect shown.contains("│20 E │")
+}
+
+test "the total is a line, or an arrow if it's off the tape" {
+  expect tape(low_round(""), 24).contains("│24 ───")
+  expect tape(low_round(""), 16).contains("true total 16 ↓")
+  expect tape(low_round(""), 16).contains("11:00 12:00")
+  expect tape(low_round(""), 26).contains("true total 26 ↑")
+}
+
+test "every offer that's dealt is on the tape" (seed: Int, answers: Answers) {
+  outcome = played(deal.Deal.new(seed, 1), answers)
+  expect outcome.book.entries.all(entry => bottom_price <= entry.offer.price <= top_price)
+  expect Set.of(outcome.deal.customers.map(person => person.name[0])).size == 6
+}
