@@ -20,3 +20,5 @@
 - A follower weighs the last three offers by other customers, by their lots, whether or not they were accepted.
 - The sixth customer is an insider in half of all rounds, and forced or a follower in a quarter each. Two insiders may have seen the same die.
 - A round's profit goes in the bank when its last die is turned. A round that's left before then doesn't count, and nothing is saved between sittings.
+- Guesses can be changed until the dice start to turn. They're scored, but earn nothing.
+- On the results, "Accepting everything" plays the same deal again with every answer yes. "Just the winners among your offers" adds up the gains among the offers that were really made.

@@ -3,6 +3,7 @@ import extra/term_ui as ui
 import extra/tui { Run, Style }
 import ./book { Offer, Side }
 import ./customer { Kind }
+import ./dice { Lean, par }
 
 pub const faint = Style { dim: true }
 pub const strong = Style { bold: true }
@@ -39,6 +40,9 @@ pub fn kind_label(kind: Kind, width: Size = 8) -> Run {
 pub fn guess_label(guess: Kind?) -> Run {
   if guess is some(kind) { kind_label(kind) } else { dim("-".pad_end(8)) }
 }
+
+// The total that someone expects, such as "15.5".
+pub fn estimate(lean: Lean) -> Text { "{F64(par) + F64(lean) / 2.0}" }
 
 // Such as "SELL 3 at 19".
 pub fn terms(offer: Offer) -> Run {

@@ -1,5 +1,5 @@
 // A finished round with nothing hidden, and where its profit came from.
-import ./book { Book, Seat }
+import ./book { Book, Entry, Seat }
 import ./customer { Kind }
 import ./deal { Deal }
 import ./dice { Total, total_of }
@@ -38,8 +38,15 @@ pub fn Outcome.earned_from_kind(self, kind: Kind, visits: Size) -> Int {
   })
 }
 
+// The round is played again, since customers would have answered those trades with other offers.
 pub fn Outcome.profit_from_accepting_all(self) -> Int {
-  @book.entries.sum(entry => entry.offer.gain(@total()))
+  var other = Book.new()
+  while other.entries.size < deal.visit_count {
+    seat = @deal.next_seat(other.entries)
+    other.record(Entry { seat, offer: @deal.next_offer(other.entries), is_accepted: true })
+  }
+
+  other.profit(@total())
 }
 
 pub fn Outcome.profit_with_hindsight(self) -> Int {

@@ -21,7 +21,6 @@ test "what each customer paid adds up, and hindsight does no worse" (
   expect outcome.profit() <= outcome.profit_with_hindsight()
 }
 
-test "accepting everything earns what the results say it would" (dealt: Deal) {
-  outcome = played(dealt, [true; 30])
-  expect outcome.profit() == outcome.profit_from_accepting_all()
+test "accepting everything earns what the results say it would" (dealt: Deal, answers: Answers) {
+  expect played(dealt, [true; 30]).profit() == played(dealt, answers).profit_from_accepting_all()
 }

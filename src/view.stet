@@ -8,6 +8,7 @@ import ./desk_view
 import ./dice { Glimpse, dice_count, glimpse_of }
 import ./dice_view
 import ./look { bold, box, dim, line, money, plain }
+import ./results_view
 import ./tape_view
 
 const screen_columns = 80
@@ -114,7 +115,15 @@ fn revealing(edit app: App, turned: Size) {
 
 fn results(edit app: App) {
   outcome = app.outcome()
-  dice_view.show(glimpse_of(outcome.deal.dice, [true; dice_count]))
-  box("Results", () => line([bold("Your profit "), money(outcome.profit())]))
+  every_die = glimpse_of(outcome.deal.dice, [true; dice_count])
+  side_by_side(
+    every_die,
+    () => results_view.summary(outcome),
+    () => {
+      tape_view.show(app.round, outcome.book.entries, none, outcome.total())
+    },
+  )
+  results_view.who_knew_what(outcome, app.guesses)
+
   if ui.is_pressed(:enter, help: "next round") { app.next_round() }
 }

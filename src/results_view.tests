@@ -1,0 +1,25 @@
+import ./helpers { drawn, low_round }
+
+// The player accepts the first hour's offers, and no others.
+fn results(guesses: Guesses) -> Text {
+  outcome = low_round("y".repeat(6) + "n".repeat(24)).outcome() else panic("the bell has rung")
+  drawn((edit provider) => with ui.View = edit provider {
+    summary(outcome)
+    who_knew_what(outcome, guesses)
+  })
+}
+
+test "the profit is split by kind of customer" {
+  shown = results([none; 6])
+  expect shown.contains("insider 2 trades -4 ") and shown.contains("forced 3 trades +26 ")
+  expect shown.contains("follower 1 trade -5 ") and shown.contains("Your profit +17 ")
+}
+
+test "each customer's dice and motive are shown beside the guess" {
+  shown = results([:insider, :insider, none, none, :forced, none])
+  expect shown.contains("1 Ada insider ✓ insider 1 2 2 · · · expected 15.5 1 -9 ")
+  expect shown.contains("2 Boris insider ✗ forced · · · · · · had to buy 1 +12 ")
+  expect shown.contains("3 Cleo - follower · · · · · · copied the crowd 1 -5 ")
+  expect shown.contains("4 Dev - insider · · · 6 4 1 expected 21.5 1 +5 ")
+  expect shown.contains("You read 2 of 6")
+}
