@@ -1,13 +1,13 @@
 // A sitting of several rounds, and how far the player has got. It knows nothing of the screen.
 import ./book { Seat, seat_count }
 import ./customer { Kind }
-import ./deal { Deal }
+import ./deal { Deal, Step }
 import ./dice { dice_count }
 import ./outcome { Outcome }
 import ./round { Round }
 
 // `trading` goes on past the bell, until the player asks for the dice. They then turn one by one.
-pub type Phase = trading | revealing(turned: Size) | results
+pub type Phase = trading | revealing(turned: Size) | results | replay(Step)
 
 // The player's own notes on who is who. No customer sees them.
 pub type Guesses = [Kind?; seat_count]
@@ -63,6 +63,14 @@ pub fn App.finish_reveal(edit self) {
   if @phase is not :revealing(_) { return }
   @profits.push(@outcome().profit())
   @phase = :results
+}
+
+pub fn App.replay(edit self, step: Step) {
+  if @phase is :results | :replay(_) { @phase = :replay(step) }
+}
+
+pub fn App.leave_replay(edit self) {
+  if @phase is :replay(_) { @phase = :results }
 }
 
 pub fn App.next_round(edit self) {

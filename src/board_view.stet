@@ -2,10 +2,12 @@
 import extra/tui { Run, Style }
 import ./app { Guesses }
 import ./book { Entry, Seat, seat_count }
-import ./deal { hour_count }
+import ./deal { Step, hour_count }
 import ./look {
-  box, dim, eagerness_marks, guess_label, line, plain, side_style, signed, time_of_visit,
+  box, dim, eagerness_marks, guess_label, kind_label, line, money, plain, side_style, signed,
+  time_of_visit,
 }
+import ./outcome { Outcome }
 import ./round { Round }
 
 // A heading, the customers and the border.
@@ -34,6 +36,23 @@ pub fn show(current: Round, guesses: Guesses) {
   })
 }
 
+// The board as it stood just after this step, with what the player couldn't see then.
+pub fn show_replay(outcome: Outcome, step: Step) {
+  latest = outcome.book.entries[step]
+  box("Board", height: :fixed(height), () => {
+    heading("Was", "Made")
+    for seat, person in outcome.deal.customers {
+      earlier = outcome.book.entries[..step].filter(entry => entry.seat == seat)
+      var cells = earlier.map(entry => answered_cell(entry))
+      if latest.seat == seat { cells.push(answered_cell(latest, is_highlighted: true)) }
+
+      who = name_label(seat, person.name, latest.seat == seat)
+      earned = money(outcome.earned_from_seat(seat, step + 1), 5)
+      row(who, kind_label(person.motive.kind()), cells, earned)
+    }
+  })
+}
+
 pub fn legend() {
   line([dim("  S3@19 sell 3 at 19  B buy  ! eagerness  ✓ traded  · passed  Net their lots")])
 }
@@ -57,8 +76,9 @@ fn row(who: Run, kind: Run, cells: [Run], last: Run) {
   line(runs + [plain(" ".repeat((hour_count - cells.size) * cell_width)), last])
 }
 
-fn answered_cell(entry: Entry) -> Run {
-  cell(if entry.is_accepted { "✓" } else { "·" }, entry.offer, Style { bold: entry.is_accepted })
+fn answered_cell(entry: Entry, is_highlighted: Bool = false) -> Run {
+  mark = if entry.is_accepted { "✓" } else { "·" }
+  cell(mark, entry.offer, Style { bold: entry.is_accepted, reverse: is_highlighted })
 }
 
 fn cell(mark: Str, offer: book.Offer, style: Style) -> Run {

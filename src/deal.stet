@@ -8,6 +8,9 @@ import ./dice { Dice, Glimpse, dice_count, glimpse_of }
 pub const hour_count = 5
 pub const visit_count = hour_count * seat_count
 
+// The position of a visit in its round.
+pub type Step = Int where 0 <= it < visit_count
+
 const names: List<Text> = [
   "Ada", "Boris", "Cleo", "Dev", "Edith", "Femi", "Greta", "Hugo", "Imani", "Jonas", "Keiko",
   "Luis", "Mabel", "Nils", "Odile", "Priya", "Rosa", "Samir", "Tess", "Uma", "Vera", "Wen",

@@ -25,8 +25,11 @@ pub fn Outcome.profit(self) -> Int {
   @book.profit(@total())
 }
 
-pub fn Outcome.earned_from_seat(self, seat: Seat) -> Int {
-  @book.entries.sum(entry => if entry.seat == seat { entry.gain(@total()) } else { 0 })
+// What the player had earned from one customer after the first `visits` visits.
+pub fn Outcome.earned_from_seat(self, seat: Seat, visits: Size) -> Int {
+  require visits <= @book.entries.size
+
+  @book.entries[..visits].sum(entry => if entry.seat == seat { entry.gain(@total()) } else { 0 })
 }
 
 // What the player had earned from one kind of customer after the first `visits` visits.

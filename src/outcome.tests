@@ -6,7 +6,7 @@ test "the first hour's trades, worked out by hand" {
   outcome = played(low_deal(), answers)
 
   // They sell 3 at 19, buy 2 at 22, sell 1 at 21, buy 1 at 21, sell 1 at 20 and buy 3 at 22.
-  expect List.filled_by(6, seat => outcome.earned_from_seat(seat)) == [-9, 12, -5, 5, -4, 18]
+  expect List.filled_by(6, seat => outcome.earned_from_seat(seat, 30)) == [-9, 12, -5, 5, -4, 18]
   expect Kind.all.map(kind => outcome.earned_from_kind(kind, 30)) == [-4, 26, -5]
   expect Kind.all.map(kind => outcome.earned_from_kind(kind, 2)) == [-9, 12, 0]
   expect outcome.total() == 16 and outcome.profit() == 17
@@ -17,7 +17,7 @@ test "what each customer paid adds up, and hindsight does no worse" (
   answers: Answers,
 ) {
   outcome = played(dealt, answers)
-  expect List.filled_by(6, seat => outcome.earned_from_seat(seat)).sum() == outcome.profit()
+  expect List.filled_by(6, seat => outcome.earned_from_seat(seat, 30)).sum() == outcome.profit()
   expect outcome.profit() <= outcome.profit_with_hindsight()
 }
 

@@ -43,7 +43,7 @@ pub fn who_knew_what(outcome: Outcome, guesses: Guesses) {
       runs.extend([guess_label(guesses[seat]), verdict(guesses[seat], kind), kind_label(kind, 10)])
       runs.extend(seen)
       runs.push(plain("  {motive_text(outcome, seat).pad_end(17)}{"{trades}".pad_start(6)}"))
-      runs.push(money(outcome.earned_from_seat(seat), 8))
+      runs.push(money(outcome.earned_from_seat(seat, visit_count), 8))
       line(runs)
     }
   })

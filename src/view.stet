@@ -4,11 +4,14 @@ import extra/term_ui as ui
 import ./app { App }
 import ./board_view
 import ./book
+import ./deal { Step, visit_count }
 import ./desk_view
 import ./dice { Glimpse, dice_count, glimpse_of }
 import ./dice_view
 import ./look { bold, box, dim, line, money, plain }
+import ./replay_view
 import ./results_view
+import ./round { Visit }
 import ./tape_view
 
 const screen_columns = 80
@@ -24,6 +27,7 @@ pub fn show(edit app: App) {
       :trading => trading(edit app)
       :revealing(turned) => revealing(edit app, turned)
       :results => results(edit app)
+      :replay(step) => replay(edit app, step)
     }
 
     if ui.is_pressed(:char('q'), help: "quit") { ui.quit() }
@@ -63,7 +67,7 @@ fn header(app: App) {
   ui.row(gap: 3, padding: (1, 0), () => {
     line([bold("WHY ARE THEY SELLING")])
     ui.spacer()
-    line([dim("You are "), bold(holding)])
+    if app.phase is :trading | :revealing(_) { line([dim("You are "), bold(holding)]) }
     line([dim("Round "), plain("{app.round_number}")])
     line([dim("Bank "), money(app.profits.sum())])
   })
@@ -125,5 +129,27 @@ fn results(edit app: App) {
   )
   results_view.who_knew_what(outcome, app.guesses)
 
+  if ui.is_pressed(:char('r'), help: "replay") { app.replay(0) }
   if ui.is_pressed(:enter, help: "next round") { app.next_round() }
+}
+
+fn replay(edit app: App, step: Step) {
+  outcome = app.outcome()
+  entry = outcome.book.entries[step]
+  side_by_side(
+    outcome.deal.glimpse(entry.seat),
+    () => replay_view.show(outcome, step),
+    () => {
+      latest = Visit { seat: entry.seat, offer: entry.offer }
+      tape_view.show(app.round, outcome.book.entries[..step], latest, outcome.total())
+    },
+  )
+  board_view.show_replay(outcome, step)
+  replay_view.running_totals(outcome, step)
+
+  if ui.is_pressed(:right, help: "next") and Step.of(step + 1) is some(next) { app.replay(next) }
+  if ui.is_pressed(:left, help: "back") and Step.of(step - 1) is some(back) { app.replay(back) }
+  if ui.is_pressed(:home, help: "first") { app.replay(0) }
+  if ui.is_pressed(:end, help: "last") { app.replay(visit_count - 1) }
+  if ui.is_pressed(:char('r'), help: "results") or ui.is_pressed(:escape) { app.leave_replay() }
 }

@@ -72,3 +72,26 @@ test "guesses are fixed by the reveal, and cleared for the next round" {
   _ = player.press("\r")
   expect player.app.guesses[0] is none
 }
+
+test "the replay steps both ways, stops at its ends, and changes nothing" {
+  (left, right, home, end) = ("\x1b[D", "\x1b[C", "\x1b[H", "\x1b[F")
+  var player = Player.new()
+  before = player.press("yn".repeat(15) + "  ")
+  expect player.press("r{left}").contains("Replay 1 of 30")
+  expect player.press("{right}{right}{right}{left}yn1 ").contains("Replay 3 of 30")
+  expect player.press("{end}{right}").contains("Replay 30 of 30")
+  expect player.press(home).contains("Replay 1 of 30")
+  expect player.press("r") == before
+}
+
+test "the replay shows the dice as each customer saw them" {
+  var player = Player.new()
+  var screen = player.press("y".repeat(30) + "  r")
+  outcome = player.app.outcome()
+  for entry in outcome.book.entries {
+    faces =
+      outcome.deal.glimpse(entry.seat).map(die => if die is some(face) { "{face}" } else { "?" })
+    expect screen.contains(faces.join(" │ │ "))
+    screen = player.press("\x1b[C")
+  }
+}

@@ -1,0 +1,34 @@
+import ./board_view
+import ./helpers { drawn, low_round }
+
+// The player accepts the first hour's offers, and no others.
+fn replay_at(step: Step) -> Text {
+  outcome = low_round("y".repeat(6) + "n".repeat(24)).outcome() else panic("the bell has rung")
+  drawn((edit provider) => with ui.View = edit provider {
+    show(outcome, step)
+    board_view.show_replay(outcome, step)
+    running_totals(outcome, step)
+  })
+}
+
+test "a trade is explained, with its sum" {
+  shown = replay_at(0)
+  expect shown.contains("Ada, insider: SELL 3 at 19") and shown.contains("a total of 15.5")
+  expect shown.contains("You accepted") and shown.contains("3 × (16 - 19) = -9")
+  expect replay_at(2).contains("joined the sellers, who led by 1 lot")
+  expect replay_at(3).contains("too near 21")
+  expect replay_at(6).contains("You had traded")
+}
+
+test "a pass shows what it would have made, and earns nothing" {
+  shown = replay_at(13)
+  expect shown.contains("had to buy whatever the price. Pushed hard after 1 pass.")
+  expect shown.contains("You passed") and shown.contains("3 × (23 - 16) = +21")
+  expect shown.contains("insider -4 forced +26 follower -5 in all +17")
+}
+
+test "the board and the earnings stop at the step that's shown" {
+  shown = replay_at(1)
+  expect shown.contains("2 Boris forced ✓B2@22! +12 │") and shown.contains("3 Cleo follower 0 │")
+  expect shown.contains("insider -9 forced +12 follower 0 in all +3")
+}
