@@ -22,3 +22,5 @@
 - A round's profit goes in the bank when its last die is turned. A round that's left before then doesn't count, and nothing is saved between sittings.
 - Guesses can be changed until the dice start to turn. They're scored, but earn nothing.
 - On the results, "Accepting everything" plays the same deal again with every answer yes. "Just the winners among your offers" adds up the gains among the offers that were really made.
+- q asks first if there are unsettled trades. Ctrl-C doesn't, and exits with 130.
+- In a terminal that's too small, the game waits. Only q works there, and it doesn't ask first.

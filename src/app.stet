@@ -1,4 +1,4 @@
-// A sitting of several rounds, and how far the player has got. It knows nothing of the screen.
+// A sitting of several rounds, and how far the player has got.
 import ./book { Seat, seat_count }
 import ./customer { Kind }
 import ./deal { Deal, Step }
@@ -12,7 +12,11 @@ pub type Phase = trading | revealing(turned: Size) | results | replay(Step)
 // The player's own notes on who is who. No customer sees them.
 pub type Guesses = [Kind?; seat_count]
 
+// Something that covers the game, and takes its keys.
+pub type Overlay = help | quit_question
+
 pub type App {
+  pub overlay: Overlay? = :help,
   pub readonly seed: Int,
   pub readonly round_number: Int = 1,
   pub readonly round: Round,
@@ -48,6 +52,11 @@ pub fn App.outcome(self) -> Outcome {
   require @phase is not :trading
 
   @round.outcome() else panic("trading only ends after the bell")
+}
+
+// Whether quitting now would throw away trades that haven't been settled.
+pub fn App.has_open_trades(self) -> Bool {
+  @phase is :trading | :revealing(_) and @round.book.entries.any(entry => entry.is_accepted)
 }
 
 pub fn App.begin_reveal(edit self) {

@@ -13,7 +13,7 @@ with Env = FakeEnv.new(),
 test "q quits, and the terminal is put back" {
   // If the q were lost, the program would rightly keep running.
   run_as_written()
-  Stdin.after(1s, "y")
+  Stdin.after(1s, " n")
   Stdin.after(2s, "q")
   expect main() == 0 and Terminal.mode is :normal
   expect Stdout.out.contains("wants to") and Stdout.out.contains("0 after 0 rounds.")
@@ -35,4 +35,18 @@ test "the terminal is put back after SIGTERM" {
 test "it says so if there's no terminal" {
   Terminal.attached = false
   expect main() == 1 and Log.lines.any(line => line.contains("can't use the terminal"))
+}
+
+test "a seed gives the same round each time, and the score is printed at the end" {
+  run_as_written()
+  Env.arguments = ["--seed", "7"]
+  Stdin.after(1s, " ynynnynnyynnynnnynynnnyynnynyn ")
+  Stdin.after(10s, "q")
+  expect main() == 0
+  expect Stdout.out.ends_with("+98 after 1 round. For the same deals: --seed 7\n")
+}
+
+test "a seed has to be a number" {
+  Env.arguments = ["--seed", "lucky"]
+  expect main() == 2
 }

@@ -13,6 +13,7 @@ import ./replay_view
 import ./results_view
 import ./round { Visit }
 import ./tape_view
+import ./help_view
 
 const screen_columns = 80
 const screen_rows = 24
@@ -21,18 +22,60 @@ const time_per_die = 450ms
 
 // This runs again after every key or timer, so the state changes only inside a handler.
 pub fn show(edit app: App) {
-  centered(() => {
-    header(app)
-    match app.phase {
-      :trading => trading(edit app)
-      :revealing(turned) => revealing(edit app, turned)
-      :results => results(edit app)
-      :replay(step) => replay(edit app, step)
+  ui.with_size((columns, rows) => {
+    if columns < screen_columns or rows < screen_rows { return too_small() }
+
+    centered(() => {
+      header(app)
+      if app.overlay == :help { help(edit app) } else { game(edit app) }
+      if ui.is_pressed(:char('q'), help: "quit") {
+        if app.has_open_trades() { app.overlay = :quit_question } else { ui.quit() }
+      }
+
+      key_help(app)
+    })
+
+    if app.overlay == :quit_question { quit_question(edit app) }
+  })
+}
+
+// The game's keys are off, so that nobody accepts an offer that they can't see.
+fn too_small() {
+  ui.text(
+    "Make the terminal at least {screen_columns} by {screen_rows} to play, or press q to quit."
+  )
+  if ui.is_pressed(:char('q')) { ui.quit() }
+}
+
+fn help(edit app: App) {
+  help_view.show()
+  if ui.is_pressed(:char(' '), help: "play") { app.overlay = none }
+  if ui.is_pressed(:enter) or ui.is_pressed(:escape) or ui.is_pressed(:char('?')) {
+    app.overlay = none
+  }
+}
+
+// It isn't answered by y or n, which the player may be pressing quickly.
+fn quit_question(edit app: App) {
+  ui.dialog("quit", "Leave your trades unsettled?", () => {
+    if ui.is_pressed(:char('q'), help: "quit") { ui.quit() }
+    if ui.is_pressed(:char(' '), help: "keep playing") or ui.is_pressed(:escape) {
+      app.overlay = none
     }
 
-    if ui.is_pressed(:char('q'), help: "quit") { ui.quit() }
-    key_help(app)
+    ui.key_help()
   })
+}
+
+fn game(edit app: App) {
+  match app.phase {
+    :trading => trading(edit app)
+    :revealing(turned) => revealing(edit app, turned)
+    :results => results(edit app)
+    :replay(step) => replay(edit app, step)
+  }
+
+  if ui.is_pressed(:char('?'), help: "help") { app.overlay = :help }
 }
 
 fn centered(children: fn()) {
@@ -50,7 +93,9 @@ fn key_help(app: App) {
   ui.row(gap: 2, padding: (2, 0), () => {
     ui.key_help()
     ui.spacer()
-    if app.phase is :trading { line([bold("1-6"), dim(" guess who is who")]) }
+    if app.phase is :trading and app.overlay is none {
+      line([bold("1-6"), dim(" guess who is who")])
+    }
   })
 }
 

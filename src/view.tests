@@ -4,8 +4,11 @@ import ./helpers { Answers, played }
 
 type Player { app: App, session: ui.Session }
 
+// A player who has just closed the opening help.
 fn Player.new(seed: Int = 7) -> Player {
-  Player { app: App.new(seed), session: ui.Session.new((80, 24)) }
+  var player = Player { app: App.new(seed), session: ui.Session.new((80, 24)) }
+  _ = player.press(" ")
+  player
 }
 
 // Returns the text on the screen after these keys are typed.
@@ -94,4 +97,40 @@ test "the replay shows the dice as each customer saw them" {
     expect screen.contains(faces.join(" │ │ "))
     screen = player.press("\x1b[C")
   }
+}
+
+test "the help fits, and no trade is made behind it" {
+  var player = Player.new()
+  before = player.press("yn")
+  screen = player.press("?yn1")
+  expect screen.contains("so look for patterns.") and not screen.contains("…")
+  expect player.press(" ") == before
+}
+
+test "quitting asks first, but only if there are trades to lose" {
+  var player = Player.new()
+  before = player.press("y")
+  expect player.press("qyn").contains("unsettled?") and not player.session.has_quit()
+  expect player.press(" ") == before
+
+  for keys in ["q", "nq", "yqq", "y?qq", "{"y".repeat(30)}  q"] {
+    var leaver = Player.new()
+    _ = leaver.press(keys)
+    expect leaver.session.has_quit()
+  }
+}
+
+test "a terminal that's too small pauses the game" {
+  var player = Player.new()
+  before = player.press("y")
+  player.session.resize(each((79, 24), (80, 23)))
+  expect player.press("yn").contains("at least 80 by 24")
+  player.session.resize((80, 24))
+  expect player.press("") == before
+}
+
+test "a screen of any size can be drawn" (columns: u8, rows: u8) {
+  var player = Player.new()
+  player.session.resize((Int(columns), Int(rows)))
+  _ = player.press("")
 }

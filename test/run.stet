@@ -26,11 +26,17 @@ fn main() {
   :started(child) = exec.start(program, options) else panic("it didn't start")
   terminal = Exec.stream(child, :input) else panic("it has no terminal")
   var screen = tui.Pane.new(80, 24, 0)
+  wait_for(terminal, edit screen, "How to play")
+  terminal.add(" ".bytes)
   wait_for(terminal, edit screen, "Offer 1 of 30")
   terminal.add("yn".repeat(15).bytes)
   wait_for(terminal, edit screen, "The closing bell")
   terminal.add(" ".bytes)
   wait_for(terminal, edit screen, "Your profit")
+  terminal.add("r\x1b[C".bytes)
+  wait_for(terminal, edit screen, "Replay 2 of 30")
+  terminal.add("r\r".bytes)
+  wait_for(terminal, edit screen, "Round 2")
   terminal.add("q".bytes)
 
   // Read to the end, since it can't end while the terminal's buffer is full.
