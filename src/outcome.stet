@@ -6,7 +6,11 @@ import ./dice { Total, total_of }
 
 pub data Outcome { deal: Deal, book: Book }
 
-pub fn Outcome.total(self) -> Total { total_of(@deal.dice) }
+pub fn Outcome.total(self) -> Total {
+  claim result == @deal.dice.sum()
+
+  total_of(@deal.dice)
+}
 
 pub fn Outcome.kind_at(self, seat: Seat) -> Kind { @deal.customers[seat].motive.kind() }
 

@@ -134,3 +134,25 @@ test "a screen of any size can be drawn" (columns: u8, rows: u8) {
   player.session.resize((Int(columns), Int(rows)))
   _ = player.press("")
 }
+
+test "whatever is pressed, nothing is cut off the screen" (
+  seed: Int,
+  head_start: u8,
+  choices: List<u8>,
+) {
+  var player = Player.new(seed)
+  _ = player.press("y".repeat(head_start % 31))
+  for choice in choices {
+    events = player.session.active_events()
+    player.session.send_event(events[choice % events.size])
+    expect not player.press("").contains("…")
+  }
+}
+
+test "every step of a replay fits on the screen" (seed: Int, answers: Answers) {
+  var player = Player.new(seed)
+  expect not player.press(keys_for(answers) + "  ").contains("…")
+  for step in 0..30 {
+    expect not player.press(if step == 0 { "r" } else { "\x1b[C" }).contains("…")
+  }
+}

@@ -1,0 +1,43 @@
+// Before the reveal, two rounds with the same public record have to look the same.
+import extra/term_ui as ui
+import extra/tui
+import ./customer
+import ./helpers { Answers, low_deal }
+import ./view
+
+// Every screen up to the bell, with its colors.
+fn screens(dealt: Deal, answers: [Bool]) -> List<List<List<tui.Run>>> {
+  var app = App { overlay: none, seed: 0, round: Round.new(dealt) }
+  var session = ui.Session.new((80, 24))
+  keys: List<Text> = [""] + answers.map(yes => Text(if yes { "y" } else { "n" }))
+  keys.map(key => {
+    session.send_keys(key)
+    session.render((edit provider) => with ui.View = edit provider { view.show(edit app) }).runs()
+  })
+}
+
+test "the screen doesn't give away a die, or which ones were seen" (
+  answers: Answers,
+  unseen: dice.Face,
+) {
+  var one = low_deal(), other = low_deal()
+  one.dice = [1, 2, 2, 6, 4, 1]
+  one.customers[3].motive = :insider([false, false, true, true, true, false])
+
+  // Ada's dice still add up to 5 and Dev's to 12.
+  other.dice = [unseen, 5, 6, 1, 1, 3]
+  other.customers[0].motive = :insider([false, false, false, true, true, true])
+  other.customers[3].motive = :insider([false, true, true, true, false, false])
+  expect screens(one, answers) == screens(other, answers)
+}
+
+test "the screen doesn't give away who is who" {
+  // Ada still sells 3 at 19, and Boris still buys 2 at 22, but each for the other's reason.
+  var other = low_deal()
+  other.customers[0].motive = :forced(customer.Need { side: :sell, lots: 3 })
+  other.customers[0].moods[0].extra_eagerness = 1
+  other.customers[1].motive = :insider([false, false, false, true, true, false])
+
+  first_hour = [each(true, false), each(true, false), true, false, true]
+  expect screens(low_deal(), first_hour) == screens(other, first_hour)
+}
