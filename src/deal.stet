@@ -1,5 +1,4 @@
 // Everything that chance decides, all of it before the round begins.
-import arrays
 import random { Rng }
 import ./book { Entry, Offer, Seat, Side, seat_count }
 import ./customer { Kind, Mood, Motive, Need, Reason, reason_for }
@@ -17,18 +16,16 @@ const names: List<Text> = [
 ]
 
 pub data Customer { name: Text, motive: Motive, moods: [Mood; hour_count] }
+pub type Cast = List<Customer> where it.size == seat_count
 
 // `queues` has the order in which the customers come to the desk in each hour.
-pub data Deal {
-  dice: Dice,
-  customers: [Customer; seat_count],
-  queues: [[Seat; seat_count]; hour_count],
-}
+pub data Deal { dice: Dice, customers: Cast, queues: [[Seat; seat_count]; hour_count] }
 
 // Deals one of a seed's rounds. The same seed and number always give the same deal.
 pub fn Deal.new(seed: Int, round_number: Int) -> Deal {
   var rng = random.stream(seed, round_number)
-  dice: Dice = arrays.filled_by(_ => rng.between(1, 6))
+  var dice: Dice = [1; dice_count]
+  for edit face in dice { face = rng.between(1, 6) }
 
   // The sixth kind varies, so that the last customer can't be named by elimination.
   extras: [Kind; 4] = [:insider, :insider, :forced, :follower]
@@ -36,13 +33,16 @@ pub fn Deal.new(seed: Int, round_number: Int) -> Deal {
   rng.shuffle(edit kinds)
 
   var unused_names = copy names
-  customers = arrays.map(kinds, kind => Customer {
+  customers = kinds.map(kind => Customer {
     name: unused_names.remove(rng.below(unused_names.size)),
     motive: random_motive(edit rng, kind),
-    moods: arrays.filled_by(_ => random_mood(edit rng)),
+    moods: random_moods(edit rng),
   })
 
-  Deal { dice, customers, queues: arrays.filled_by(_ => random_queue(edit rng)) }
+  var queues: [[Seat; seat_count]; hour_count] = [[0, 1, 2, 3, 4, 5]; hour_count]
+  for edit queue in queues { rng.shuffle(edit queue) }
+
+  Deal { dice, customers, queues }
 }
 
 fn random_motive(edit rng: Rng, kind: Kind) -> Motive {
@@ -57,18 +57,19 @@ fn random_motive(edit rng: Rng, kind: Kind) -> Motive {
   }
 }
 
-fn random_mood(edit rng: Rng) -> Mood {
-  Mood { extra_eagerness: rng.below(2), extra_lots: rng.below(2), hunch: random_side(edit rng) }
+fn random_moods(edit rng: Rng) -> [Mood; hour_count] {
+  var moods = [Mood {}; hour_count]
+  for edit mood in moods {
+    mood.extra_eagerness = rng.below(2)
+    mood.extra_lots = rng.below(2)
+    mood.hunch = random_side(edit rng)
+  }
+
+  moods
 }
 
 fn random_side(edit rng: Rng) -> Side {
   if rng.below(2) == 0 { :buy } else { :sell }
-}
-
-fn random_queue(edit rng: Rng) -> [Seat; seat_count] {
-  var queue: [Seat; seat_count] = [0, 1, 2, 3, 4, 5]
-  rng.shuffle(edit queue)
-  queue
 }
 
 // Who makes the visit that follows those in `record`.

@@ -1,5 +1,4 @@
 // How each phase's screen is laid out, and what each key does.
-import arrays
 import extra/term_ui as ui
 import ./app { App }
 import ./board_view
@@ -157,7 +156,10 @@ fn trading(edit app: App) {
 }
 
 fn revealing(edit app: App, turned: Size) {
-  trading_floor(app, glimpse_of(app.outcome().deal.dice, arrays.filled_by(i => i < turned)))
+  var is_turned = [false; dice_count]
+  for i in 0..turned { is_turned[i] = true }
+  trading_floor(app, glimpse_of(app.outcome().deal.dice, is_turned))
+
   if ui.every("turn a die", time_per_die) { app.turn_die() }
   if ui.is_pressed(:char(' '), help: "turn them all") { app.finish_reveal() }
 }
