@@ -7,12 +7,12 @@ import ./deal { Step, visit_count }
 import ./desk_view
 import ./dice { Glimpse, dice_count, glimpse_of }
 import ./dice_view
-import ./look { bold, box, dim, line, money, plain }
+import ./help_view
+import ./look { bold, dim, line, money, plain }
 import ./replay_view
 import ./results_view
 import ./round { Visit }
 import ./tape_view
-import ./help_view
 
 const screen_columns = 80
 const screen_rows = 24
@@ -133,9 +133,7 @@ fn trading_floor(app: App, glimpse: Glimpse) {
   side_by_side(
     glimpse,
     () => desk_view.show(app.round),
-    () => {
-      tape_view.show(app.round, app.round.book.entries, app.round.visit(), none)
-    },
+    () => tape_view.show(app.round, app.round.book.entries, app.round.visit(), none),
   )
   board_view.show(app.round, app.guesses)
   board_view.legend()
@@ -170,9 +168,7 @@ fn results(edit app: App) {
   side_by_side(
     every_die,
     () => results_view.summary(outcome),
-    () => {
-      tape_view.show(app.round, outcome.book.entries, none, outcome.total())
-    },
+    () => tape_view.show(app.round, outcome.book.entries, none, outcome.total()),
   )
   results_view.who_knew_what(outcome, app.guesses)
 
