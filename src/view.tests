@@ -140,6 +140,7 @@ test "whatever is pressed, nothing is cut off the screen" (
   head_start: u8,
   choices: List<u8>,
 ) {
+  set_time_limit(120s)  // A thorough run draws many thousands of frames.
   var player = Player.new(seed)
   _ = player.press("y".repeat(head_start % 31))
   for choice in choices {
