@@ -18,14 +18,35 @@ const names: List<Text> = [
 pub data Customer { name: Text, motive: Motive, moods: [Mood; hour_count] }
 pub type Cast = List<Customer> where it.size == seat_count
 
-// `queues` has the order in which the customers come to the desk in each hour.
-pub data Deal { dice: Dice, customers: Cast, queues: [[Seat; seat_count]; hour_count] }
+// The order in which the customers come to the desk in each hour.
+pub type Queues = [[Seat; seat_count]; hour_count]
+
+pub data Deal { dice: Dice, customers: Cast, queues: Queues }
 
 // Deals one of a seed's rounds. The same seed and number always give the same deal.
 pub fn Deal.new(seed: Int, round_number: Int) -> Deal {
-  var rng = random.stream(seed, round_number)
+  spec roll = roll_dice(random.stream(seed, round_number))
+
+  // The dice stay as they fell, and nothing else in the deal is chosen by looking at them.
+  claim result.dice == roll.dice
+  claim (result.customers, result.queues) == random_visitors(roll.rng_after)
+
+  Roll { dice, rng_after } = roll_dice(random.stream(seed, round_number))
+  (customers, queues) = random_visitors(rng_after)
+  Deal { dice, customers, queues }
+}
+
+data Roll { dice: Dice, rng_after: Rng }
+
+fn roll_dice(take rng: Rng) -> Roll {
   var dice: Dice = [1; dice_count]
   for edit face in dice { face = rng.between(1, 6) }
+  Roll { dice, rng_after: rng }
+}
+
+// This mustn't be given the dice, or the seed, from which it could roll them again.
+fn random_visitors(start: Rng) -> (Cast, Queues) {
+  var rng = start
 
   // The sixth kind varies, so that the last customer can't be named by elimination.
   extras: [Kind; 4] = [:insider, :insider, :forced, :follower]
@@ -39,10 +60,10 @@ pub fn Deal.new(seed: Int, round_number: Int) -> Deal {
     moods: random_moods(edit rng),
   })
 
-  var queues: [[Seat; seat_count]; hour_count] = [[0, 1, 2, 3, 4, 5]; hour_count]
+  var queues: Queues = [[0, 1, 2, 3, 4, 5]; hour_count]
   for edit queue in queues { rng.shuffle(edit queue) }
 
-  Deal { dice, customers, queues }
+  (customers, queues)
 }
 
 fn random_motive(edit rng: Rng, kind: Kind) -> Motive {
@@ -75,6 +96,9 @@ fn random_side(edit rng: Rng) -> Side {
 // Who makes the visit that follows those in `record`.
 pub fn Deal.next_seat(self, record: [Entry]) -> Seat {
   require record.size < visit_count
+
+  // The queues alone decide it, whatever the dice and whoever is who.
+  claim result == @queues[record.size / 6][record.size % 6]
 
   @queues[record.size / seat_count][record.size % seat_count]
 }
