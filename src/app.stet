@@ -17,7 +17,8 @@ pub type Overlay = help | quit_question
 
 pub type App {
   pub overlay: Overlay? = :help,
-  pub readonly seed: Int,
+  // The seed gives away every deal, so the views can't read it.
+  seed: Int,
   pub readonly round_number: Int = 1,
   pub readonly round: Round,
   pub readonly phase: Phase = :trading,
@@ -40,6 +41,14 @@ pub fn App.answer(edit self, is_accepted: Bool) {
 }
 
 pub fn App.change_guess(edit self, seat: Seat) {
+  // A guess follows from the one before it alone, so it says nothing about the customer.
+  claim (old @guesses[seat], @guesses[seat]) is (none, some(:insider))
+    | (some(:insider), some(:forced))
+    | (some(:forced), some(:follower))
+    | (some(:follower), none)
+  claim every other: Seat { other == seat or @guesses[other] == old @guesses[other] }
+  claim identical(self, App { ..old self, guesses: @guesses })
+
   @guesses[seat] = match @guesses[seat] {
     none => :insider
     some(:insider) => :forced
@@ -50,6 +59,8 @@ pub fn App.change_guess(edit self, seat: Seat) {
 
 pub fn App.outcome(self) -> Outcome {
   require @phase is not :trading
+
+  claim @round.outcome() == result
 
   @round.outcome() else panic("trading only ends after the bell")
 }

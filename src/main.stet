@@ -41,13 +41,14 @@ fn run_on_screen(edit app: App) -> ui.Ending {
 
 fn main() -> u8 {
   options = cli.read<Options>("why-selling") catch e { return cli.report(e) }
-  var app = App.new(options.seed else Random.below(fresh_seeds))
+  seed = options.seed else Random.below(fresh_seeds)
+  var app = App.new(seed)
   ending = run_on_screen(edit app) catch e {
     return io.report(1, "why-selling: can't use the terminal: {e}")
   }
 
   rounds = app.profits.size.with_noun("round", "rounds")
-  Console.print("{signed(app.profits.sum())} after {rounds}. For the same deals: --seed {app.seed}")
+  Console.print("{signed(app.profits.sum())} after {rounds}. For the same deals: --seed {seed}")
 
   match ending {
     :quit => 0

@@ -20,7 +20,12 @@ pub fn Round.new(take dealt: Deal) -> Round {
 
 pub spec fn Round.is_same_deal(self, other: Round) -> Bool { @deal == other.deal }
 
-pub fn Round.name(self, seat: Seat) -> Str { @deal.customers[seat].name }
+pub fn Round.name(self, seat: Seat) -> Str {
+  // Views can call this before the bell, so it mustn't come to say any more.
+  claim result == @deal.customers[seat].name
+
+  @deal.customers[seat].name
+}
 
 // Returns none once the bell has rung.
 pub fn Round.visit(self) -> Visit? {
