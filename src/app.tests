@@ -1,8 +1,9 @@
 // Before the reveal, two rounds with the same public record have to look the same.
+import random
 import extra/term_ui as ui
 import extra/tui
 import ./customer
-import ./helpers { Answers, low_deal }
+import ./helpers { Answers, Player, low_deal }
 import ./view
 
 // Every screen up to the bell, with its colors.
@@ -40,4 +41,37 @@ test "the screen doesn't give away who is who" {
 
   first_hour = [each(true, false), each(true, false), true, false, true]
   expect screens(low_deal(), first_hour) == screens(other, first_hour)
+}
+
+// Sends the event and lets a moment pass. A player who quits sits down again at the same game.
+fn Player.send(edit self, event: tui.Event) {
+  @session.send_event(event)
+  @session.advance(200ms)
+  _ = @frame()
+  if @session.has_quit() { @session = ui.Session.new((80, 24)) }
+}
+
+// The twin has a seed of its own, and gets the same keys. Until the reveal its round is swapped for
+// a new lookalike after each one, so whatever is drawn or remembered from a secret will differ.
+test "no key in any round shows anything of the seed, the dice or who is who" {
+  set_time_limit(120s)
+  seed = each(0..4)
+  var real = Player.new(seed), twin = Player.new(seed + 1000), rng = random.new(seed)
+  while real.app.round_number <= 3 {
+    events = real.session.active_events()
+    expect events == twin.session.active_events()
+    event = events[rng.below(events.size)]
+    real.send(event)
+    twin.send(event)
+
+    twin.app.round = if real.app.phase is :trading {
+      round.lookalike_of(real.app.round, edit rng)
+    } else {
+      real.app.round
+    }
+
+    (shown, twin_shown) = (real.frame(), twin.frame())
+    expect shown.text() == twin_shown.text()
+    expect shown.runs() == twin_shown.runs() and shown.cursor == twin_shown.cursor
+  }
 }

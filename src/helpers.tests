@@ -1,8 +1,11 @@
 import extra/term_ui as ui
+import extra/tui
+import ./app { App }
 import ./customer { Mood, Motive, Need }
 import ./deal { Customer, Deal, visit_count }
 import ./outcome { Outcome }
 import ./round { Round }
+import ./view
 
 pub type Answers = [Bool; visit_count]
 
@@ -41,4 +44,24 @@ pub fn low_round(answers: Str) -> Round {
 pub fn drawn(view: fn(edit ui.ViewProvider)) -> Text {
   var session = ui.Session.new((80, 24))
   session.render(view).text().lines().map(row => row.words().list().join(" ")).join("\n")
+}
+
+// Someone who plays the whole game by its keys, with no terminal.
+pub data Player { app: App, session: ui.Session }
+
+// A player who has just closed the opening help.
+pub fn Player.new(seed: Int = 7) -> Player {
+  var player = Player { app: App.new(seed), session: ui.Session.new((80, 24)) }
+  _ = player.press(" ")
+  player
+}
+
+// Returns the text on the screen after these keys are typed.
+pub fn Player.press(edit self, keys: Str) -> Text {
+  @session.send_keys(keys)
+  @frame().text()
+}
+
+pub fn Player.frame(edit self) -> tui.Frame {
+  @session.render((edit provider) => with ui.View = edit provider { view.show(edit @app) })
 }

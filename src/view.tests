@@ -1,21 +1,6 @@
 // These tests play the whole game by its keys, with no terminal.
 import ./deal { Deal }
-import ./helpers { Answers, played }
-
-type Player { app: App, session: ui.Session }
-
-// A player who has just closed the opening help.
-fn Player.new(seed: Int = 7) -> Player {
-  var player = Player { app: App.new(seed), session: ui.Session.new((80, 24)) }
-  _ = player.press(" ")
-  player
-}
-
-// Returns the text on the screen after these keys are typed.
-fn Player.press(edit self, keys: Str) -> Text {
-  @session.send_keys(keys)
-  @session.render((edit provider) => with ui.View = edit provider { show(edit @app) }).text()
-}
+import ./helpers { Answers, Player, played }
 
 fn keys_for(answers: Answers) -> Text {
   answers.map(yes => if yes { "y" } else { "n" }).join("")
