@@ -44,6 +44,17 @@ pub type Book {
     @cash + @position * total == @entries.sum(entry => entry.gain(total))
   }
 
+  // The player holds what customers sold to them, less what customers bought.
+  claim @position == lots_traded(@entries, :sell) - lots_traded(@entries, :buy)
+
+spec fn lots_traded(entries: [Entry], side: Side) -> Int {
+  entries.sum(entry => if entry.is_accepted and entry.offer.side == side {
+    entry.offer.lots
+  } else {
+    0
+  })
+}
+
 pub fn Book.new() -> Book { Book {} }
 
 pub fn Book.record(edit self, entry: Entry) {

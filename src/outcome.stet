@@ -1,5 +1,5 @@
 // A finished round with nothing hidden, and where its profit came from.
-import ./book { Book, Entry, Seat }
+import ./book { Book, Entry, Offer, Seat }
 import ./customer { Kind }
 import ./deal { Deal }
 import ./dice { Total, total_of }
@@ -12,18 +12,26 @@ pub fn Outcome.total(self) -> Total {
   total_of(@deal.dice)
 }
 
-pub fn Outcome.kind_at(self, seat: Seat) -> Kind { @deal.customers[seat].motive.kind() }
+pub fn Outcome.kind_at(self, seat: Seat) -> Kind {
+  claim (@deal.customers[seat].motive, result) is (:insider(_), :insider)
+    | (:forced(_), :forced)
+    | (:follower, :follower)
+
+  @deal.customers[seat].motive.kind()
+}
+
+// This spells out an offer's gain, so that the claims don't rest on the code's own.
+spec fn true_gain(offer: Offer, total: Total) -> Int {
+  if offer.side is :buy {
+    offer.lots * (offer.price - total)
+  } else {
+    offer.lots * (total - offer.price)
+  }
+}
 
 pub fn Outcome.profit(self) -> Int {
-  // This spells out each trade's gain, so that it doesn't rest on the code's own.
   claim result == @book.entries.sum(entry => {
-    if not entry.is_accepted {
-      0
-    } else if entry.offer.side is :buy {
-      entry.offer.lots * (entry.offer.price - @total())
-    } else {
-      entry.offer.lots * (@total() - entry.offer.price)
-    }
+    if entry.is_accepted { true_gain(entry.offer, @total()) } else { 0 }
   })
 
   @book.profit(@total())
@@ -33,12 +41,21 @@ pub fn Outcome.profit(self) -> Int {
 pub fn Outcome.earned_from_seat(self, seat: Seat, visits: Size) -> Int {
   require visits <= @book.entries.size
 
+  claim result == @book.entries[..visits].sum(entry => {
+    if entry.is_accepted and entry.seat == seat { true_gain(entry.offer, @total()) } else { 0 }
+  })
+
   @book.entries[..visits].sum(entry => if entry.seat == seat { entry.gain(@total()) } else { 0 })
 }
 
 // What the player had earned from one kind of customer after the first `visits` visits.
 pub fn Outcome.earned_from_kind(self, kind: Kind, visits: Size) -> Int {
   require visits <= @book.entries.size
+
+  claim result == @book.entries[..visits].sum(entry => {
+    is_theirs = @kind_at(entry.seat) == kind
+    if entry.is_accepted and is_theirs { true_gain(entry.offer, @total()) } else { 0 }
+  })
 
   @book.entries[..visits].sum(entry => {
     if @kind_at(entry.seat) == kind { entry.gain(@total()) } else { 0 }
@@ -57,6 +74,17 @@ pub fn Outcome.profit_from_accepting_all(self) -> Int {
 }
 
 pub fn Outcome.profit_with_hindsight(self) -> Int {
+  claim result == @book.entries.sum(entry => {
+    gain = true_gain(entry.offer, @total())
+    if gain > 0 { gain } else { 0 }
+  })
+
+  // Nobody beats it, and a player who got every answer right is never told that they missed some.
+  claim result >= @profit()
+  claim if @book.entries.all(entry => entry.is_accepted == (true_gain(entry.offer, @total()) > 0)) {
+    result == @profit()
+  }
+
   @book.entries.sum(entry => max(entry.offer.gain(@total()), 0))
 }
 
