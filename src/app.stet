@@ -1,5 +1,5 @@
 // A sitting of several rounds, and how far the player has got.
-import ./book { Seat, seat_count }
+import ./book { Entry, Seat, seat_count }
 import ./customer { Kind }
 import ./deal { Deal, Step }
 import ./dice { dice_count }
@@ -34,9 +34,30 @@ pub type App {
       or (old @phase is :results and @round_number == old @round_number + 1)
   }
 
+  // Within a round, no key rewrites or removes an answer.
+  claim every pub method {
+    @round_number != old @round_number
+      or @round.book.entries.first_items(old @round.book.entries.size) == old @round.book.entries
+  }
+
+  // The bank has each round's profit once, from its results on, and never changes an earlier one.
+  claim if @phase is :results | :replay(_) {
+    @profits.size == @round_number and @profits.last() == @round.outcome()?.profit()
+  } else {
+    @profits.size == @round_number - 1
+  }
+  claim every pub method { @profits.first_items(old @profits.size) == old @profits }
+
 pub fn App.new(seed: Int) -> App { App { seed, round: Round.new(Deal.new(seed, 1)) } }
 
 pub fn App.answer(edit self, is_accepted: Bool) {
+  claim @round.book.entries
+    == if (old @round).visit() is some(shown) {
+      old @round.book.entries + [Entry { seat: shown.seat, offer: shown.offer, is_accepted }]
+    } else {
+      old @round.book.entries
+    }
+
   if @round.visit() is not none { @round.answer(is_accepted) }
 }
 
@@ -94,6 +115,14 @@ pub fn App.leave_replay(edit self) {
 }
 
 pub fn App.next_round(edit self) {
+  // No trade or guess is carried into the new round, and its deal owes nothing to how the player
+  // did.
+  claim if old @phase is :results {
+    @round.is_same_deal(Round.new(Deal.new(old @seed, old @round_number + 1)))
+      and @round.book.entries.is_empty()
+      and @guesses.all(guess => guess is none)
+  }
+
   if @phase is not :results { return }
   @phase = :trading
   @guesses = [none; seat_count]
