@@ -43,7 +43,11 @@ pub fn low_round(answers: Str) -> Round {
 // What a view draws, with each run of spaces squeezed to one.
 pub fn drawn(view: fn(edit ui.ViewProvider)) -> Text {
   var session = ui.Session.new((80, 24))
-  session.render(view).text().lines().map(row => row.words().list().join(" ")).join("\n")
+  squeezed(session.render(view).text())
+}
+
+pub fn squeezed(screen: Str) -> Text {
+  screen.lines().map(row => row.words().list().join(" ")).join("\n")
 }
 
 // Someone who plays the whole game by its keys, with no terminal.

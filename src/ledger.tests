@@ -1,0 +1,208 @@
+// A player copies each offer off the screen into a ledger, and checks the game's figures against
+// it. The ledger mustn't call the game's sums or formatting, or it would share their mistakes.
+import random
+import ./customer { Kind }
+import ./deal { Deal }
+import ./helpers { Answers, Player, played, squeezed }
+
+// `bought` is from the player's side, and is negative for a sale.
+type Note { name: Text, bought: Int, price: Int, is_accepted: Bool }
+
+fn Note.gain(self, total: Int) -> Int { @bought * (total - @price) }
+
+fn Note.terms(self) -> Text {
+  "{if @bought > 0 { "SELL" } else { "BUY" }} {@bought.abs()} at {@price}"
+}
+
+fn Note.marks(self) -> Text { "!".repeat(max(@bought.sign() * (21 - @price), 0)) }
+
+fn Note.cell(self) -> Text {
+  "{if @bought > 0 { "S" } else { "B" }}{@bought.abs()}@{@price}{@marks()}"
+}
+
+fn read_offer(screen: Str, is_accepted: Bool) -> Note? {
+  row = try screen.lines().first_where(it => it.contains(" wants to "))
+  ["│", name, "wants", "to", side, lots, "at", price, ..] = row.words().list() else return none
+  bought = (if side == "SELL" { 1 } else { -1 }) * (try lots.to_int())
+  Note { name, bought, price: try price.to_int(), is_accepted }
+}
+
+fn trades(notes: [Note]) -> List<Note> { notes.filter(note => note.is_accepted) }
+fn held(notes: [Note]) -> Int { trades(notes).sum(note => note.bought) }
+fn profit(notes: [Note], total: Int) -> Int { trades(notes).sum(note => note.gain(total)) }
+
+fn of_kind(notes: [Note], kind: Kind, dealt: Deal) -> List<Note> {
+  notes.filter(note => dealt.customers.any(it => it.name == note.name and it.motive.kind() == kind))
+}
+
+fn signed(number: Int) -> Text {
+  if number > 0 { "+{number}" } else { "{number}" }
+}
+
+fn payoffs(notes: [Note]) -> Text {
+  [13, 17, 21, 25, 29].map(total => signed(profit(notes, total))).join(" ")
+}
+
+fn cells(notes: [Note]) -> Text {
+  notes.map(note => "{if note.is_accepted { "✓" } else { "·" }}{note.cell()} ").join("")
+}
+
+fn check_header(screen: Str, position: Int, round_number: Int, bank: Int) {
+  holding = match position.sign() {
+    1 => "long {position}"
+    -1 => "short {position.abs()}"
+    else => "flat"
+  }
+
+  expect squeezed(screen).contains("You are {holding} Round {round_number} Bank {signed(bank)}\n")
+}
+
+// The tape's top left corner, for the first offer and a price of 25, is at row 2 and column 49.
+fn check_tape(screen: Str, notes: [Note]) {
+  rows = screen.lines().map(row => row.char_list())
+  for at, note in notes {
+    initial = Char(note.name[0])
+    expect rows[2 + 25 - note.price][49 + at]
+      == if note.is_accepted { initial } else { initial.lower_ascii() }
+  }
+}
+
+// `waiting` is none at the bell.
+fn check_trading(screen: Str, notes: [Note], waiting: Note?, dealt: Deal) {
+  shown = squeezed(screen)
+  expect shown.contains("│ If total is 13 17 21 25 29 │")
+  if waiting is some(offer) {
+    expect shown.contains(squeezed("│ {offer.name} wants to {offer.terms()} {offer.marks()} │"))
+    expect shown.contains("│ Accept {payoffs(notes + [Note { ..offer, is_accepted: true }])} │")
+    expect shown.contains("│ Pass {payoffs(notes)} │")
+  } else {
+    expect shown.contains("│ You make {payoffs(notes)} │")
+  }
+
+  for seat, person in dealt.customers {
+    own = notes.filter(note => note.name == person.name)
+    asked = if waiting is some(offer) and offer.name == person.name {
+      "?{offer.cell()} "
+    } else {
+      ""
+    }
+
+    expect shown.contains("│ {seat + 1} {person.name} - {cells(own)}{asked}{signed(-held(own))} │")
+  }
+
+  check_tape(screen, notes)
+}
+
+fn check_dice(screen: Str, turned: Int, dealt: Deal) {
+  faces = List.filled_by(6, i => if i < turned { "│ {dealt.dice[i]} │" } else { "│ ? │" })
+  total = if turned == 6 { "{dealt.dice.sum()}" } else { "?" }
+  expect screen.contains("{faces.join(" ")} = {total} ")
+}
+
+fn check_results(screen: Str, notes: [Note], dealt: Deal) {
+  (shown, total) = (squeezed(screen), dealt.dice.sum())
+  for kind in Kind.all {
+    theirs = trades(of_kind(notes, kind, dealt))
+    count = theirs.size.with_noun("trade", "trades")
+    expect shown.contains("│ {kind.name} {count} {signed(profit(theirs, total))} │")
+  }
+
+  winners = notes.map(note => note.gain(total)).filter(gain => gain > 0)
+  expect shown.contains("│ Your profit {signed(profit(notes, total))} │")
+  expect shown.contains("│ Just the winners among your offers {signed(winners.sum())} │")
+
+  // The ledger has no offers for this. It checks the figure in a round where it does accept them
+  // all.
+  expect shown.contains("│ Accepting everything {signed(played(dealt, [true; 30]).profit())} │")
+
+  for seat, person in dealt.customers {
+    own = trades(notes.filter(note => note.name == person.name))
+    peek = person.motive.peek()
+    seen = List.filled_by(6, i => if peek[i] { "{dealt.dice[i]}" } else { "·" }).join(" ")
+    estimate = List.filled_by(6, i => if peek[i] { F64(dealt.dice[i]) } else { 3.5 }).sum()
+    story = match person.motive {
+      :insider(_) => "insider {seen} expected {estimate}"
+      :forced(need) => "forced {seen} had to {need.side.name}"
+      :follower => "follower {seen} copied the crowd"
+    }
+
+    earned = signed(profit(own, total))
+    expect shown.contains("│ {seat + 1} {person.name} - {story} {own.size} {earned} │")
+  }
+
+  expect shown.contains("true total {total} ")
+  check_dice(screen, 6, dealt)
+  check_tape(screen, notes)
+}
+
+// `notes` ends with the offer that's being replayed.
+fn check_replay(screen: Str, notes: [Note], dealt: Deal) {
+  (shown, total) = (squeezed(screen), dealt.dice.sum())
+  latest = notes[notes.size - 1]
+  margin = if latest.bought > 0 { "{total} - {latest.price}" } else { "{latest.price} - {total}" }
+  expect shown.contains(if latest.is_accepted { "You accepted" } else { "You passed" })
+  expect shown.contains("│ {latest.bought.abs()} × ({margin}) = {signed(latest.gain(total))} │")
+
+  for seat, person in dealt.customers {
+    (name, kind) = (person.name, person.motive.kind().name)
+    own = notes.filter(note => note.name == name)
+    expect shown.contains("│ {seat + 1} {name} {kind} {cells(own)}{signed(profit(own, total))} │")
+    expect shown.contains("│ {name}, {kind}: {latest.terms()} │") == (name == latest.name)
+  }
+
+  by_kind = Kind.all.map(kind => "{kind.name} {signed(profit(of_kind(notes, kind, dealt), total))}")
+  expect shown.contains("so far {by_kind.join(" ")} in all {signed(profit(notes, total))}\n")
+  expect shown.contains("true total {total} ")
+  check_tape(screen, notes[..notes.size - 1])
+}
+
+// Plays a round for each set of answers, and checks every screen on the way.
+fn check_sitting(seed: Int, rounds: [Answers]) {
+  var player = Player.new(seed), bank = 0
+  for done, answers in rounds {
+    dealt = Deal.new(seed, done + 1)
+    var notes = List<Note>(), screen = player.press("")
+    for is_accepted in answers {
+      offer = read_offer(screen, is_accepted) else panic("there's no offer on {screen}")
+      check_header(screen, held(notes), done + 1, bank)
+      check_trading(screen, notes, offer, dealt)
+      notes.push(offer)
+      screen = player.press(if is_accepted { "y" } else { "n" })
+    }
+
+    _ = player.press(" ")
+    for turned in 0..6 {
+      check_header(screen, held(notes), done + 1, bank)
+      check_trading(screen, notes, none, dealt)
+      check_dice(screen, turned, dealt)
+      player.session.advance(450ms)
+      screen = player.press("")
+    }
+
+    bank += profit(notes, dealt.dice.sum())
+    header = "SELLING Round {done + 1} Bank {signed(bank)}\n"
+    expect squeezed(screen).contains(header)
+    check_results(screen, notes, dealt)
+    for step in 0..30 {
+      screen = player.press(if step == 0 { "r" } else { "\x1b[C" })
+      expect squeezed(screen).contains(header)
+      check_replay(screen, notes[..step + 1], dealt)
+    }
+
+    _ = player.press("r\r")
+  }
+}
+
+test "every figure agrees with the player's own ledger" (seed: Int) {
+  set_time_limit(120s)  // A thorough run draws many thousands of frames.
+  var rng = random.new(seed), rounds = [[false; 30]; 3]
+  for edit answers in rounds {
+    for edit answer in answers { answer = rng.chance(0.5) }
+  }
+
+  check_sitting(seed, rounds)
+}
+
+test "the figures agree when the player accepts everything, or nothing" {
+  check_sitting(each(0..4), [[true; 30], [false; 30], [true; 30]])
+}
