@@ -20,3 +20,9 @@ test "the desk says how a customer's offer has changed" {
   expect desk_after("nnnnnnnn").contains("Since you passed: changed sides.")
   expect desk_after("nnnnnnnynnnnn").contains("Since you traded: 1 smaller, 1 cooler.")
 }
+
+test "a customer sounds as eager as their price" {
+  expect desk_after("n").contains("I could find room for a few.")         // Boris bids 22.
+  expect desk_after("n".repeat(13)).contains("that's a handsome price.")  // He bids 24.
+  expect desk_after("nnnn").contains("Just tidying up my books.")         // Edith asks 20.
+}

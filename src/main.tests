@@ -2,6 +2,8 @@
 import sockets { FakeSignals }
 import system { FakeEnv, FakeLog, FakeStdin, FakeStdout }
 import unix { FakeTerminal }
+import ./deal { Deal }
+import ./helpers { played }
 
 with Env = FakeEnv.new(),
   Log = FakeLog.new(),
@@ -44,6 +46,31 @@ test "a seed gives the same round each time, and the score is printed at the end
   Stdin.after(10s, "q")
   expect main() == 0
   expect Stdout.out.ends_with("+98 after 1 round. For the same deals: --seed 7\n")
+}
+
+test "the score at the end adds up the finished rounds, and leaves out one that was abandoned" {
+  run_as_written()
+  Env.arguments = ["--seed", "7"]
+  Stdin.after(1s, " " + "{"y".repeat(30)}  \r".repeat(2) + "yyyqq")
+  expect main() == 0
+  bank = [1, 2].sum(number => played(Deal.new(7, number), [true; 30]).profit())
+  expect Stdout.out.ends_with("{signed(bank)} after 2 rounds. For the same deals: --seed 7\n")
+}
+
+// Plays one round, accepting everything, and returns the seed that's printed at the end.
+fn seed_of_a_sitting() -> Int {
+  Stdin.after(1s, " {"y".repeat(30)}  q")
+  expect main() == 0
+  seed = Stdout.out.words().last()?.to_int() else panic("no seed was printed")
+  profit = played(Deal.new(seed, 1), [true; 30]).profit()
+  expect Stdout.out.ends_with("{signed(profit)} after 1 round. For the same deals: --seed {seed}\n")
+  seed
+}
+
+test "without a seed, each sitting gets a new one, and prints the one that it played" {
+  run_as_written()
+  first = seed_of_a_sitting()
+  expect seed_of_a_sitting() != first
 }
 
 test "a seed has to be a number" {

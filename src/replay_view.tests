@@ -20,6 +20,13 @@ test "a trade is explained, with its sum" {
   expect replay_at(6).contains("You had traded")
 }
 
+test "each of the other reasons is put into words" {
+  expect replay_at(0).contains("worth paying")
+  expect replay_at(8).contains("joined the buyers, who")
+  expect replay_at(4).contains("had to sell") and not replay_at(4).contains("Pushed")
+  expect explanation(:follows(0)).contains("went by a hunch")
+}
+
 test "a pass shows what it would have made, and earns nothing" {
   shown = replay_at(13)
   expect shown.contains("had to buy whatever the price. Pushed hard after 1 pass.")

@@ -105,6 +105,30 @@ test "quitting asks first, but only if there are trades to lose" {
   }
 }
 
+test "quitting still asks at the bell, and while the dice turn" {
+  var player = Player.new()
+  screen = player.press("y".repeat(30) + each("q", " q"))
+  expect screen.contains("unsettled?") and not player.session.has_quit()
+}
+
+test "no key but y and n answers an offer" {
+  var player = Player.new()
+  _ = player.press("yn")
+  for event in player.session.active_events() {
+    var other = Player.new()
+    _ = other.press("yn")
+    other.session.send_event(event)
+    _ = other.frame()
+    expected: List<Bool> = match event {
+      :key(:char('y'), _) => [true, false, true]
+      :key(:char('n'), _) => [true, false, false]
+      else => [true, false]
+    }
+
+    expect other.app.round.book.entries.map(entry => entry.is_accepted) == expected
+  }
+}
+
 test "a terminal that's too small pauses the game" {
   var player = Player.new()
   before = player.press("y")
