@@ -43,14 +43,6 @@ test "the screen doesn't give away who is who" {
   expect screens(low_deal(), first_hour) == screens(other, first_hour)
 }
 
-// Sends the event and lets a moment pass. A player who quits sits down again at the same game.
-fn Player.send(edit self, event: tui.Event) {
-  @session.send_event(event)
-  @session.advance(200ms)
-  _ = @frame()
-  if @session.has_quit() { @session = ui.Session.new((80, 24)) }
-}
-
 // The twin has a seed of its own, and gets the same keys. Until the reveal its round is swapped for
 // a new lookalike after each one, so whatever is drawn or remembered from a secret will differ.
 test "no key in any round shows anything of the seed, the dice or who is who" {

@@ -69,3 +69,11 @@ pub fn Player.press(edit self, keys: Str) -> Text {
 pub fn Player.frame(edit self) -> tui.Frame {
   @session.render((edit provider) => with ui.View = edit provider { view.show(edit @app) })
 }
+
+// Sends the event and lets a moment pass. A player who quits sits down again at the same game.
+pub fn Player.send(edit self, event: tui.Event) {
+  @session.send_event(event)
+  @session.advance(200ms)
+  _ = @frame()
+  if @session.has_quit() { @session = ui.Session.new((80, 24)) }
+}

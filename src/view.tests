@@ -138,6 +138,14 @@ test "a terminal that's too small pauses the game" {
   expect player.press("") == before
 }
 
+test "in a terminal that's too small, q quits without asking" {
+  var player = Player.new()
+  _ = player.press("y")
+  player.session.resize((79, 24))
+  _ = player.press("q")
+  expect player.session.has_quit()
+}
+
 test "a screen of any size can be drawn" (columns: u8, rows: u8) {
   var player = Player.new()
   player.session.resize((Int(columns), Int(rows)))
@@ -154,7 +162,7 @@ test "whatever is pressed, nothing is cut off the screen" (
   _ = player.press("y".repeat(head_start % 31))
   for choice in choices {
     events = player.session.active_events()
-    player.session.send_event(events[choice % events.size])
+    player.send(events[choice % events.size])
     expect not player.press("").contains("…")
   }
 }
