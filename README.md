@@ -27,18 +27,43 @@ It needs a terminal of at least 80 by 24.
 | ?, q | Help, quit |
 
 ## What's proved
-These hold for every call that returns. Ranges and overflow are checked at run time.
-- The dice, and who saw which, never change during a round. There's a new deal only after the results.
+These hold for every call that returns. The proofs stop at the game's state, and say nothing of the keys or of what's drawn.
+- The dice, and who saw which, never change during a round. There's a new deal only after the results. It follows from the seed and the round's number alone, and starts with no trades or guesses.
+- The customers, their moods and their order are drawn without looking at the dice, from the random numbers that come after the roll. That those numbers are unrelated to the dice is only tested.
 - Given the same public record, a customer makes the same offer whatever the dice that they haven't seen, and whoever the other customers really are.
-- Your profit is exactly the sum of each trade's gain or loss against the true total, and the earnings from the three kinds add up to it.
-- An answer records exactly the offer that was waiting, and leaves the earlier record alone. A pass gains and loses nothing.
+- Your profit is exactly the sum of each trade's gain or loss against the true total. So are the earnings from each customer and each kind, and the three kinds add up to the profit.
+- Your position is the lots that you bought less those that you sold. "Just the winners" adds up exactly the offers that would have gained, and is never below your profit.
+- The bank keeps each round's profit once, from its results on, and never changes an earlier one. Adding them up for the screen is only tested.
+- An answer records exactly the offer that was waiting, and nothing in the round rewrites it. A pass gains and loses nothing.
 - An insider only offers a price that they expect to win on. A forced customer always offers their own side, at a price that's better for you than 21.
 - A round gives out its outcome only once all thirty offers have been answered.
+- A guess steps through the kinds in the same order whoever the customer is, and changes nothing else.
+
+The compiler also stops the screens' code from reading the seed or the hidden deal, and from dealing a round itself (see package.stet). That code could still play a copy of the whole game to the reveal, which is left to the first test below.
+
+Ranges, overflow, and that no screen asks for the outcome before the reveal, are checked at run time.
 
 ## What's only tested
-- The keys and everything on the screen, including that it shows those numbers, credits each trade to the right customer, and gives nothing away before the reveal.
-- That the dice are fair, the mix of customers, their tells, and the bank across rounds.
-- That skill pays. Over 300 rounds, a robot that accepts everything loses. One that reads the tells makes over 50 a round, more than twice as much as any of three rules of thumb.
+- That the screen gives nothing away before the reveal. Over three rounds of random keys, each screen has to match that of a game with the same offers, but another seed, other dice and other motives.
+- That the figures on the screen are the right ones. A test player copies the offers off the screen into its own ledger, and checks the header, desk, board, tape, results and replay against it, over three rounds. "Accepting everything" is checked by playing the deal that way.
+- The keys, the wording, the layout, the choice of a fresh seed, and the score that's printed at the end.
+- That the dice are fair, the mix of customers, and their tells.
+- That the dice say nothing about who is who, and that seats, names, moods, queues and the round before say nothing about either. This is counted a pair at a time over 6,000 deals, so it could miss a faint or rare link.
+- That skill pays, as below.
+
+## How much skill pays
+Robots play the same 5,000 rounds.
+
+| The robot | Profit a round |
+|-|-:|
+| Accepts everything | -42 |
+| Refuses everything | 0 |
+| Accepts any offer with a ! that leaves it within 5 lots of flat | +44 |
+| Wants a better price the more that it holds | +52 |
+| Estimates the total from all the prices so far, whoever offered them | +60 |
+| Reads the tells, and trusts the likely insiders | +72 |
+
+So reading the customers pays best, but much of its profit can be had without. It earns about 28 a round more than keeping near flat, and 12 more than the best rule that was tried which doesn't tell them apart. There may be better rules of either sort.
 
 ## The code
 | In src/ | What it has |
