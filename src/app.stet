@@ -48,7 +48,21 @@ pub type App {
   }
   claim every pub method { @profits.first_items(old @profits.size) == old @profits }
 
-pub fn App.new(seed: Int) -> App { App { seed, round: Round.new(Deal.new(seed, 1)) } }
+  // How the player does has no effect on later deals.
+  claim every pub method { @seed == old @seed }
+
+// The round has the deal for its seed and number, and no answers or guesses yet.
+spec fn App.is_freshly_dealt(self) -> Bool {
+  @round.is_same_deal(Round.new(Deal.new(@seed, @round_number)))
+    and @round.book.entries.is_empty()
+    and @guesses.all(guess => guess is none)
+}
+
+pub fn App.new(seed: Int) -> App {
+  claim result.seed == seed and result.round_number == 1 and result.is_freshly_dealt()
+
+  App { seed, round: Round.new(Deal.new(seed, 1)) }
+}
 
 pub fn App.answer(edit self, is_accepted: Bool) {
   claim @round.book.entries
@@ -115,12 +129,8 @@ pub fn App.leave_replay(edit self) {
 }
 
 pub fn App.next_round(edit self) {
-  // No trade or guess is carried into the new round, and its deal owes nothing to how the player
-  // did.
   claim if old @phase is :results {
-    @round.is_same_deal(Round.new(Deal.new(old @seed, old @round_number + 1)))
-      and @round.book.entries.is_empty()
-      and @guesses.all(guess => guess is none)
+    @round_number == old @round_number + 1 and @is_freshly_dealt()
   }
 
   if @phase is not :results { return }
