@@ -84,6 +84,11 @@ test "the replay shows the dice as each customer saw them" {
   }
 }
 
+test "the replay's tape doesn't show a pass as a trade" {
+  var player = Player.new()  // Ada comes first, and bids 21.
+  expect player.press("n".repeat(30) + "  r").contains("│21 a·")
+}
+
 test "the help fits, and no trade is made behind it" {
   var player = Player.new()
   before = player.press("yn")
