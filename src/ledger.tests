@@ -60,11 +60,20 @@ fn check_header(screen: Str, position: Int, round_number: Int, bank: Int) {
 // The tape's top left corner, for the first offer and a price of 25, is at row 2 and column 49.
 fn check_tape(screen: Str, notes: [Note]) {
   rows = screen.lines().map(row => row.char_list())
+  var letters = List<(Int, Int, Char)>(), expected = List<(Int, Int, Char)>()
+  for at in 0..30 {
+    for price in 17..=25 {
+      mark = rows[2 + 25 - price][49 + at]
+      if mark is 'a'..='z' | 'A'..='Z' { letters.push((at, price, mark)) }
+    }
+  }
+
   for at, note in notes {
     initial = Char(note.name[0])
-    expect rows[2 + 25 - note.price][49 + at]
-      == if note.is_accepted { initial } else { initial.lower_ascii() }
+    expected.push((at, note.price, if note.is_accepted { initial } else { initial.lower_ascii() }))
   }
+
+  expect letters == expected
 }
 
 // `waiting` is none at the bell.
@@ -90,7 +99,9 @@ fn check_trading(screen: Str, notes: [Note], waiting: Note?, dealt: Deal) {
     expect shown.contains("│ {seat + 1} {person.name} - {cells(own)}{asked}{signed(-held(own))} │")
   }
 
-  check_tape(screen, notes)
+  var offered = copy notes
+  if waiting is some(offer) { offered.push(Note { ..offer, is_accepted: false }) }
+  check_tape(screen, offered)
 }
 
 fn check_dice(screen: Str, turned: Int, dealt: Deal) {
@@ -153,7 +164,7 @@ fn check_replay(screen: Str, notes: [Note], dealt: Deal) {
   by_kind = Kind.all.map(kind => "{kind.name} {signed(profit(of_kind(notes, kind, dealt), total))}")
   expect shown.contains("so far {by_kind.join(" ")} in all {signed(profit(notes, total))}\n")
   expect shown.contains("true total {total} ")
-  check_tape(screen, notes[..notes.size - 1])
+  check_tape(screen, notes)
 }
 
 // Plays a round for each set of answers, and checks every screen on the way.
