@@ -1,11 +1,11 @@
 // The tape: every offer in the order it came, drawn at its price by the customer's initial.
 import extra/term_ui as ui
 import extra/tui { Frame, Style }
-import ./book { Entry, Offer, Seat, seat_count }
+import ./book { Entry, seat_count }
 import ./deal { visit_count }
 import ./dice { Total, par }
 import ./look { faint, side_style, time_of_visit }
-import ./round { Round, Visit }
+import ./round { Round }
 
 // Nobody in a deal gives up more than four points.
 const top_price = par + 4
@@ -17,7 +17,7 @@ pub const width = axis_width + visit_count + 2
 const total_style = Style { color: :green }
 
 // `latest` is drawn after `record`, and highlighted. `total` is none until it has been revealed.
-pub fn show(current: Round, record: [Entry], latest: Visit?, total: Total?) {
+pub fn show(current: Round, record: [Entry], latest: Entry?, total: Total?) {
   ui.panel(title(total), width: :fixed(width), height: :fill, border_style: faint, () => {
     ui.canvas((edit frame) => {
       draw_axes(edit frame)
@@ -26,19 +26,11 @@ pub fn show(current: Round, record: [Entry], latest: Visit?, total: Total?) {
       }
 
       for at, entry in record {
-        draw_offer(
-          edit frame,
-          at,
-          initial(current, entry.seat, entry.is_accepted),
-          entry.offer,
-          Style { bold: entry.is_accepted },
-        )
+        draw_entry(edit frame, current, at, entry, Style { bold: entry.is_accepted })
       }
 
-      if latest is some(visit) {
-        draw_offer(edit frame, record.size, initial(current, visit.seat, true), visit.offer, Style {
-          reverse: true,
-        })
+      if latest is some(entry) {
+        draw_entry(edit frame, current, record.size, entry, Style { reverse: true })
       }
     })
   })
@@ -50,11 +42,6 @@ fn title(total: Total?) -> Text {
   "Tape · true total {price}{arrow}"
 }
 
-fn initial(current: Round, seat: Seat, is_capital: Bool) -> Text {
-  letter = current.name(seat).first_bytes(1)
-  if is_capital { letter } else { letter.lower_ascii() }
-}
-
 fn draw_axes(edit frame: Frame) {
   for price in bottom_price..=top_price { frame.put(0, top_price - price, "{price}", faint) }
   frame.put(axis_width, top_price - par, "·".repeat(visit_count), faint)
@@ -63,7 +50,9 @@ fn draw_axes(edit frame: Frame) {
   }
 }
 
-fn draw_offer(edit frame: Frame, at: Size, mark: Str, offer: Offer, style: Style) {
-  colored = Style { ..style, color: side_style(offer.side).color }
-  frame.put(axis_width + at, top_price - offer.price, mark, colored)
+fn draw_entry(edit frame: Frame, current: Round, at: Size, entry: Entry, style: Style) {
+  initial = current.name(entry.seat).first_bytes(1)
+  mark: Text = if entry.is_accepted { initial } else { initial.lower_ascii() }
+  colored = Style { ..style, color: side_style(entry.offer.side).color }
+  frame.put(axis_width + at, top_price - entry.offer.price, mark, colored)
 }

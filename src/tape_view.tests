@@ -1,15 +1,16 @@
 import ./helpers { Answers, drawn, low_round, played }
 
 fn tape(current: Round, total: Total?) -> Text {
+  waiting = current.visit().map(it => Entry { seat: it.seat, offer: it.offer, is_accepted: false })
   drawn((edit provider) => with ui.View = edit provider {
-    show(current, current.book.entries, current.visit(), total)
+    show(current, current.book.entries, waiting, total)
   })
 }
 
-test "each offer is at its price, with a small letter if it was passed" {
+test "each offer is at its price, with a capital only if it was traded" {
   shown = tape(low_round("ynny"), none)
   expect shown.contains("│19 A │") and shown.contains("│22 b │") and shown.contains("│21 ··cD·")
-  expect shown.contains("│20 E │")
+  expect shown.contains("│20 e │")
 }
 
 test "the total is a line, or an arrow if it's off the tape" {

@@ -2,7 +2,7 @@
 import extra/term_ui as ui
 import ./app { App }
 import ./board_view
-import ./book
+import ./book { Entry }
 import ./deal { Step, visit_count }
 import ./desk_view
 import ./dice { Glimpse, dice_count, glimpse_of }
@@ -11,7 +11,6 @@ import ./help_view
 import ./look { bold, dim, line, money, plain }
 import ./replay_view
 import ./results_view
-import ./round { Visit }
 import ./tape_view
 
 const screen_columns = 80
@@ -130,10 +129,12 @@ fn side_by_side(glimpse: Glimpse, panel: fn(), tape: fn()) {
 }
 
 fn trading_floor(app: App, glimpse: Glimpse) {
+  waiting =
+    app.round.visit().map(it => Entry { seat: it.seat, offer: it.offer, is_accepted: false })
   side_by_side(
     glimpse,
     () => desk_view.show(app.round),
-    () => tape_view.show(app.round, app.round.book.entries, app.round.visit(), none),
+    () => tape_view.show(app.round, app.round.book.entries, waiting, none),
   )
   board_view.show(app.round, app.guesses)
   board_view.legend()
@@ -182,10 +183,7 @@ fn replay(edit app: App, step: Step) {
   side_by_side(
     outcome.deal.glimpse(entry.seat),
     () => replay_view.show(outcome, step),
-    () => {
-      latest = Visit { seat: entry.seat, offer: entry.offer }
-      tape_view.show(app.round, outcome.book.entries[..step], latest, outcome.total())
-    },
+    () => tape_view.show(app.round, outcome.book.entries[..step], entry, outcome.total()),
   )
   board_view.show_replay(outcome, step)
   replay_view.running_totals(outcome, step)
