@@ -116,6 +116,19 @@ test "quitting still asks at the bell, and while the dice turn" {
   expect screen.contains("unsettled?") and not player.session.has_quit()
 }
 
+test "the dice wait while the player is asked about quitting" {
+  var player = Player.new()
+  asked = player.press("y".repeat(30) + " q")
+  for _ in 0..6 {
+    player.session.advance(time_per_die)
+    expect player.press("") == asked
+  }
+
+  _ = player.press(" ")
+  player.session.advance(time_per_die)
+  expect player.press("").count("│ ? │") == 5
+}
+
 test "no key but y and n answers an offer" {
   var player = Player.new()
   _ = player.press("yn")
