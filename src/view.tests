@@ -129,6 +129,31 @@ test "the dice wait while the player is asked about quitting" {
   expect player.press("").count("│ ? │") == 5
 }
 
+// The keys that reach each phase, with some trades made.
+fn keys_to_any_phase() -> Text {
+  bell = "yn".repeat(15)
+  each("yn", bell, "{bell} ", "{bell}  ", "{bell}  r")
+}
+
+test "whatever covers the game, neither time nor a key moves it on" {
+  var player = Player.new()
+  _ = player.press(keys_to_any_phase())
+  cover = each(0..=app.Overlay.all.size)
+  if app.Overlay.all.get(cover) is some(overlay) {
+    player.app.overlay = overlay
+  } else {
+    player.session.resize((79, 24))
+  }
+
+  before = copy player.app
+  for keys in ["", "y", "n", "1", "r", "\x1b[C", "\x1b[F", ""] {
+    _ = player.press(keys)
+    expect player.app.phase == before.phase
+    expect player.app == before
+    player.session.advance(1h)
+  }
+}
+
 test "no key but y and n answers an offer" {
   var player = Player.new()
   _ = player.press("yn")
