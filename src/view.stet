@@ -159,7 +159,8 @@ fn revealing(edit app: App, turned: Size) {
   for i in 0..turned { is_turned[i] = true }
   trading_floor(app, glimpse_of(app.outcome().deal.dice, is_turned))
 
-  if ui.every("turn a die", time_per_die) { app.turn_die() }
+  // A dialog takes the keys, but it doesn't stop timers.
+  if app.overlay is none and ui.every("turn a die", time_per_die) { app.turn_die() }
   if ui.is_pressed(:char(' '), help: "turn them all") { app.finish_reveal() }
 }
 
