@@ -181,12 +181,20 @@ test "a terminal that's too small pauses the game" {
   expect player.press("") == before
 }
 
-test "in a terminal that's too small, q quits without asking" {
+test "in a terminal that's too small, q still asks if there are trades to lose" {
+  size = each((79, 24), (80, 23), (40, 5))
   var player = Player.new()
   _ = player.press("y")
-  player.session.resize((79, 24))
-  _ = player.press("q")
+  player.session.resize(size)
+  expect player.press("q").contains("unsettled?") and not player.session.has_quit()
+  expect not player.press(" ").contains("unsettled?")
+  _ = player.press("qq")
   expect player.session.has_quit()
+
+  var idler = Player.new()
+  idler.session.resize(size)
+  _ = idler.press("q")
+  expect idler.session.has_quit()
 }
 
 test "a screen of any size can be drawn" (columns: u8, rows: u8) {
