@@ -102,6 +102,10 @@ pub fn App.outcome(self) -> Outcome {
 
 // Whether quitting now would throw away trades that haven't been settled.
 pub fn App.has_open_trades(self) -> Bool {
+  // Every trade counts until its round is in the bank, even if the position is flat.
+  claim result
+    == (@profits.size < @round_number and @round.book.entries.any(entry => entry.is_accepted))
+
   @phase is :trading | :revealing(_) and @round.book.entries.any(entry => entry.is_accepted)
 }
 

@@ -20,6 +20,11 @@ const time_per_die = 450ms
 
 // This runs again after every key or timer, so the state changes only inside a handler.
 pub fn show(edit app: App) {
+  // No screen drops unsettled trades without having asked.
+  claim before ui.quit() {
+    old app.overlay == :quit_question or last App.has_open_trades returned false
+  }
+
   ui.with_size((columns, rows) => {
     if columns < screen_columns or rows < screen_rows { return too_small() }
 
