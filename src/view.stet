@@ -25,29 +25,33 @@ pub fn show(edit app: App) {
     old app.overlay == :quit_question or last App.has_open_trades returned false
   }
 
+  is_asking = app.overlay == :quit_question
   ui.with_size((columns, rows) => {
-    if columns < screen_columns or rows < screen_rows { return too_small() }
+    if columns < screen_columns or rows < screen_rows { return too_small(edit app) }
 
     centered(() => {
       header(app)
       if app.overlay == :help { help(edit app) } else { game(edit app) }
-      if ui.is_pressed(:char('q'), help: "quit") {
-        if app.has_open_trades() { app.overlay = :quit_question } else { ui.quit() }
-      }
-
+      quit_key(edit app)
       key_help(app)
     })
-
-    if app.overlay == :quit_question { quit_question(edit app) }
   })
+
+  if is_asking { quit_question(edit app) }
 }
 
 // The game's keys are off, so that nobody accepts an offer that they can't see.
-fn too_small() {
+fn too_small(edit app: App) {
   ui.text(
     "Make the terminal at least {screen_columns} by {screen_rows} to play, or press q to quit."
   )
-  if ui.is_pressed(:char('q')) { ui.quit() }
+  quit_key(edit app)
+}
+
+fn quit_key(edit app: App) {
+  if ui.is_pressed(:char('q'), help: "quit") {
+    if app.has_open_trades() { app.overlay = :quit_question } else { ui.quit() }
+  }
 }
 
 fn help(edit app: App) {
