@@ -10,3 +10,6 @@ limits src/main.stet
   only src/app may use src/deal.Deal.new
   only src/app may use src/round.stet except src/round.Round.name, src/round.Round.visit
   only src/deal may use random
+
+  // Nor may a panel play a copy of the game. The claims of view.show cover the module that's left.
+  only src/view may use src/app.stet except src/app.App.new

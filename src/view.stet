@@ -25,6 +25,15 @@ pub fn show(edit app: App) {
     old app.overlay == :quit_question or last App.has_open_trades returned false
   }
 
+  // Only y accepts, only n passes and only Space reveals, even in a copy of the game. So no screen
+  // can play ahead by itself to see what's coming.
+  claim before App.answer(_, is_accepted) {
+    last ui.is_pressed(key) returned true and key == :char(if is_accepted { 'y' } else { 'n' })
+  }
+
+  claim never uses App.answer except [trading]
+  claim before App.begin_reveal(_) { last ui.is_pressed(key) returned true and key == :char(' ') }
+
   is_asking = app.overlay == :quit_question
   ui.with_size((columns, rows) => {
     if columns < screen_columns or rows < screen_rows { return too_small(edit app) }
@@ -150,6 +159,9 @@ fn trading_floor(app: App, glimpse: Glimpse) {
 }
 
 fn trading(edit app: App) {
+  // A key answers one offer.
+  claim App.answer(_, true).calls.size <= 1 and App.answer(_, false).calls.size <= 1
+
   trading_floor(app, [none; dice_count])
   if app.round.visit() is none {
     if ui.is_pressed(:char(' '), help: "reveal the dice") { app.begin_reveal() }
