@@ -28,6 +28,9 @@ pub type App {
 }
   claim @phase is :trading or @round.book.entries.size == deal.visit_count
 
+  // However a round was started, it has the deal for its seed and number.
+  claim @round.is_same_deal(Round.new(Deal.new(@seed, @round_number)))
+
   // No key deals new dice, except to start a new round once this one's results are in.
   claim every pub method {
     @round.is_same_deal(old @round)
@@ -38,6 +41,13 @@ pub type App {
   claim every pub method {
     @round_number != old @round_number
       or @round.book.entries.first_items(old @round.book.entries.size) == old @round.book.entries
+  }
+
+  // Once the dice start to turn, there's no going back to the desk or changing a guess.
+  claim every pub method {
+    old @phase is :trading
+      or @round_number != old @round_number
+      or (@phase is not :trading and @guesses == old @guesses)
   }
 
   // The bank has each round's profit once, from its results on, and never changes an earlier one.
@@ -51,11 +61,8 @@ pub type App {
   // How the player does has no effect on later deals.
   claim every pub method { @seed == old @seed }
 
-// The round has the deal for its seed and number, and no answers or guesses yet.
 spec fn App.is_freshly_dealt(self) -> Bool {
-  @round.is_same_deal(Round.new(Deal.new(@seed, @round_number)))
-    and @round.book.entries.is_empty()
-    and @guesses.all(guess => guess is none)
+  @round.book.entries.is_empty() and @guesses.all(guess => guess is none)
 }
 
 pub fn App.new(seed: Int) -> App {
@@ -76,6 +83,8 @@ pub fn App.answer(edit self, is_accepted: Bool) {
 }
 
 pub fn App.change_guess(edit self, seat: Seat) {
+  require @phase is :trading
+
   // A guess follows from the one before it alone, so it says nothing about the customer.
   claim (old @guesses[seat], @guesses[seat]) is (none, some(:insider))
     | (some(:insider), some(:forced))
