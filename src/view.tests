@@ -97,6 +97,17 @@ test "the help fits, and no trade is made behind it" {
   expect player.press(" ") == before
 }
 
+test "the help says that a follower leaves their own offer out" {
+  var player = Player.new(4)
+  expect player.press("n".repeat(19)).contains("Greta wants to SELL")
+
+  // Buyers lead the last three offers by 5 lots, but one of those bids was Greta's.
+  latest = player.app.round.book.entries.last_items(3)
+  expect latest.sum(entry => entry.offer.side.sign * entry.offer.lots) == 5
+  expect Deal.new(4, 1).customers.any(it => it.name == "Greta" and it.motive is :follower)
+  expect player.press("?").contains("the others' last three offers")
+}
+
 test "quitting asks first, but only if there are trades to lose" {
   var player = Player.new()
   before = player.press("y")
