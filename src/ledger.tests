@@ -1,7 +1,7 @@
 // A player copies each offer off the screen into a ledger, and checks the game's figures against
 // it. The ledger mustn't call the game's sums or formatting, or it would share their mistakes.
 import random
-import ./customer { Kind }
+import ./customer { Kind, Motive }
 import ./deal { Deal }
 import ./helpers { Answers, Player, played, squeezed }
 
@@ -110,6 +110,10 @@ fn check_dice(screen: Str, turned: Int, dealt: Deal) {
   expect screen.contains("{faces.join(" ")} = {total} ")
 }
 
+fn estimate(motive: Motive, dealt: Deal) -> F64 {
+  List.filled_by(6, i => if motive.peek()[i] { F64(dealt.dice[i]) } else { 3.5 }).sum()
+}
+
 fn check_results(screen: Str, notes: [Note], dealt: Deal) {
   (shown, total) = (squeezed(screen), dealt.dice.sum())
   for kind in Kind.all {
@@ -130,9 +134,8 @@ fn check_results(screen: Str, notes: [Note], dealt: Deal) {
     own = trades(notes.filter(note => note.name == person.name))
     peek = person.motive.peek()
     seen = List.filled_by(6, i => if peek[i] { "{dealt.dice[i]}" } else { "·" }).join(" ")
-    estimate = List.filled_by(6, i => if peek[i] { F64(dealt.dice[i]) } else { 3.5 }).sum()
     story = match person.motive {
-      :insider(_) => "insider {seen} expected {estimate}"
+      :insider(_) => "insider {seen} expected {estimate(person.motive, dealt)}"
       :forced(need) => "forced {seen} had to {need.side.name}"
       :follower => "follower {seen} copied the crowd"
     }
@@ -144,6 +147,44 @@ fn check_results(screen: Str, notes: [Note], dealt: Deal) {
   expect shown.contains("true total {total} ")
   check_dice(screen, 6, dealt)
   check_tape(screen, notes)
+}
+
+// The replay's reason for an offer is in rows 6 to 9 and columns 2 to 42.
+fn check_reason(screen: Str, earlier: [Note], latest: Note, motive: Motive, dealt: Deal) {
+  rows = screen.lines()[6..10].map(row => row.char_list()[2..43].map(it => "{it}").join(""))
+  reason = squeezed(rows.join(" "))
+  own = earlier.filter(note => note.name == latest.name)
+  match motive {
+    :insider(_) => {
+      is_keen = (estimate(motive, dealt) - 21.0).abs() >= 2.0
+      expect reason.contains("expected a total of {estimate(motive, dealt)}. ")
+      expect reason.contains("too near 21") != is_keen
+      expect reason.contains("You had traded") == (is_keen and not trades(own).is_empty())
+    }
+    :forced(_) => {
+      var passes = 0
+      for note in own {
+        passes = if note.is_accepted { 0 } else { passes + 1 }
+      }
+
+      expect reason.contains(if latest.bought > 0 { "had to sell" } else { "had to buy" })
+      expect reason.ends_with(
+        if passes == 0 { "the price." } else { "after {passes.with_noun("pass", "passes")}." }
+      )
+    }
+    :follower => {
+      lead = earlier.filter(note => note.name != latest.name).last_items(3).sum(note => note.bought)
+      crowd = if latest.bought > 0 { "sellers" } else { "buyers" }
+      lots = (lead * latest.bought.sign()).with_noun("lot", "lots")
+      expect reason.ends_with(
+        if lead == 0 {
+          "a hunch."
+        } else {
+          "{crowd}, who led by {lots} in the others' latest offers."
+        }
+      )
+    }
+  }
 }
 
 // `notes` ends with the offer that's being replayed.
@@ -159,6 +200,9 @@ fn check_replay(screen: Str, notes: [Note], dealt: Deal) {
     own = notes.filter(note => note.name == name)
     expect shown.contains("│ {seat + 1} {name} {kind} {cells(own)}{signed(profit(own, total))} │")
     expect shown.contains("│ {name}, {kind}: {latest.terms()} │") == (name == latest.name)
+    if name == latest.name {
+      check_reason(screen, notes[..notes.size - 1], latest, person.motive, dealt)
+    }
   }
 
   by_kind = Kind.all.map(kind => "{kind.name} {signed(profit(of_kind(notes, kind, dealt), total))}")
