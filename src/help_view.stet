@@ -11,8 +11,8 @@ fn tells(kind: Kind) -> Text {
     :forced => "Two or three must buy, or must sell, whatever the price. They come back bigger "
       + "and keener after you PASS, and calm down after a trade. They know nothing, so "
       + "they pay your wages."
-    :follower => "One or two copy the heavier side of the last three offers. They look like a "
-      + "second opinion, and they aren't one."
+    :follower => "One or two copy the heavier side of the others' last three offers. They look "
+      + "like a second opinion, and they aren't one."
   }
 }
 

@@ -67,7 +67,7 @@ fn explanation(reason: Reason) -> Text {
     :follows(net_lots_bid) => {
       crowd = if net_lots_bid > 0 { "buyers" } else { "sellers" }
       lead = net_lots_bid.abs().with_noun("lot", "lots")
-      "Saw no dice, and joined the {crowd}, who led by {lead} in the latest offers."
+      "Saw no dice, and joined the {crowd}, who led by {lead} in the others' latest offers."
     }
   }
 }
