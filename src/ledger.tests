@@ -76,12 +76,26 @@ fn check_tape(screen: Str, notes: [Note]) {
   expect letters == expected
 }
 
+fn change(notes: [Note], offer: Note) -> Text {
+  last = notes.last_where(note => note.name == offer.name) else return "First visit"
+  since = "Since you {if last.is_accepted { "traded" } else { "passed" }}"
+  if last.bought.sign() != offer.bought.sign() { return "{since}: changed sides" }
+
+  lots = offer.bought.abs() - last.bought.abs()
+  points = offer.bought.sign() * (last.price - offer.price)
+  changes = [(lots, "bigger"), (-lots, "smaller"), (points, "keener"), (-points, "cooler")]
+    .filter(((amount, _)) => amount > 0)
+    .map(((amount, word)) => "{amount} {word}")
+  if changes.is_empty() { "{since}: no change" } else { "{since}: {changes.join(", ")}" }
+}
+
 // `waiting` is none at the bell.
 fn check_trading(screen: Str, notes: [Note], waiting: Note?, dealt: Deal) {
   shown = squeezed(screen)
   expect shown.contains("│ If total is 13 17 21 25 29 │")
   if waiting is some(offer) {
     expect shown.contains(squeezed("│ {offer.name} wants to {offer.terms()} {offer.marks()} │"))
+    expect shown.contains("│ {change(notes, offer)}. │")
     expect shown.contains("│ Accept {payoffs(notes + [Note { ..offer, is_accepted: true }])} │")
     expect shown.contains("│ Pass {payoffs(notes)} │")
   } else {

@@ -23,3 +23,17 @@ test "each customer's dice and motive are shown beside the guess" {
   expect shown.contains("4 Dev - insider · · · 6 4 1 expected 21.5 1 +5 ")
   expect shown.contains("You read 2 of 6")
 }
+
+test "each guess is marked, and the right ones are counted" (guesses: Guesses) {
+  kinds = [Kind.insider, :forced, :follower, :insider, :forced, :forced]
+  shown = results(guesses)
+  var right = 0
+  for seat, name in ["Ada", "Boris", "Cleo", "Dev", "Edith", "Vera"] {
+    guess = guesses[seat] else continue
+    if guess == kinds[seat] { right += 1 }
+    mark = if guess == kinds[seat] { "✓" } else { "✗" }
+    expect shown.contains("{name} {guess.name} {mark} {kinds[seat].name} ")
+  }
+
+  expect shown.contains("You read {right} of 6")
+}

@@ -15,6 +15,12 @@ test "y accepts, n passes, and the profit goes in the bank" (seed: Int, answers:
   expect screen.contains("Bank {look.signed(expected.profit())}")
 }
 
+test "the keys and the board's marks are labeled with what they mean" {
+  var player = Player.new()
+  screen = player.press("")
+  expect screen.contains("y accept  n pass") and screen.contains("✓ traded  · passed")
+}
+
 test "keys that run past the bell neither trade nor reveal" {
   var player = Player.new()
   screen = player.press("y".repeat(40) + "n\r")
