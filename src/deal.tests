@@ -34,7 +34,6 @@ test "any customer can make an offer after any record" (deal: Deal, record: List
 }
 
 // No claim can say that the generator's draws are unrelated, so the tests below count them.
-// count.
 fn many_deals(rounds_later: Int = 0) -> List<Deal> {
   List.filled_by(6000, i => Deal.new(i / 3, 1 + i % 3 + rounds_later))
 }
@@ -117,8 +116,9 @@ test "a die says nothing about the others" {
   }
 }
 
-test "a round's secrets say nothing about the next round's" {
-  first = many_deals().map(deal => deal.dice_values() + deal.motive_values())
+test "nothing in a round gives away the next round's secrets" {
+  first = many_deals()
+    .map(deal => deal.dice_values() + deal.motive_values() + deal.name_mood_and_queue_values())
   next = many_deals(rounds_later: 1).map(deal => deal.dice_values() + deal.motive_values())
   expect related_columns(first, next) == none
 }
