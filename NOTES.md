@@ -4,7 +4,7 @@
 - SPEC.md names two kinds of customer. There's a third here, the follower, who acts on the public record alone. Is that wanted?
 - "Their own needs" is taken to include a mood for each hour: a point more on the price, a lot more, and a side to take when nothing else decides it. Moods are dealt before the round, without regard to the dice. Without them, two offers would give anyone away.
 - "Must trade whatever the price" is taken to mean that a forced customer offers their side at every visit, whatever it's worth, and pays more after a pass. The player may still refuse them all day.
-- Is the reward for reading the customers large enough (rule 7)? Just keeping near flat earns about three fifths as much, and following the prices five sixths. Widening the gap would mean changing the customers.
+- Is the reward for reading the customers large enough (rule 7)? Just keeping near flat earns about three fifths as much, and following the largest offers, whoever makes them, over nine tenths. Widening the gap would mean changing the customers.
 
 ## Rules that must always hold
 1. The dice never change once a round has begun, and nor does who saw which.

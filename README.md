@@ -61,9 +61,10 @@ Robots play the same 5,000 rounds.
 | Accepts any offer with a ! that leaves it within 5 lots of flat | +44 |
 | Wants a better price the more that it holds | +52 |
 | Estimates the total from all the prices so far, whoever offered them | +60 |
+| Estimates it from the sizes of all the offers, whoever made them | +67 |
 | Reads the tells, and trusts the likely insiders | +72 |
 
-So reading the customers pays best, but much of its profit can be had without. It earns about 28 a round more than keeping near flat, and 12 more than the best rule that was tried which doesn't tell them apart. There may be better rules of either sort.
+So reading the customers pays best, but most of its profit can be had without. It earns about 28 a round more than keeping near flat, and only 5 more than the best rule that was tried which doesn't tell them apart. There may be better rules of either sort.
 
 ## The code
 | In src/ | What it has |

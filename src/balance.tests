@@ -83,12 +83,20 @@ fn dealer_accepts(visit: Visit, record: [Entry]) -> Bool {
   4 * visit.offer.eagerness() > -visit.offer.side.sign * twice_held
 }
 
-// Takes everyone's eagerness as evidence alike, and wants a point more than that suggests. This did
-// best of the rules that were tried which don't tell the customers apart.
+// Takes everyone's eagerness as evidence alike, and wants a point more than that suggests.
 fn tape_reader_accepts(visit: Visit, record: [Entry]) -> Bool {
   above_par = visit.offer.price - 21 + record.sum(entry => entry.offer.price - 21)
   lean = 3.0 * F64(above_par) / F64(record.size + 3)
   F64(visit.offer.eagerness() - 1) > F64(visit.offer.side.sign) * lean
+}
+
+// Takes everyone's lots as evidence alike, and squares them, since the largest orders are
+// insiders'. This did best of the rules that were tried which don't tell the customers apart.
+fn size_reader_accepts(visit: Visit, record: [Entry]) -> Bool {
+  offers = record.map(entry => entry.offer) + [visit.offer]
+  demand = offers.sum(offer => offer.side.sign * offer.lots.pow(2))
+  lean = 0.5 * F64(demand) / F64(record.size + 3)
+  F64(visit.offer.eagerness()) - 0.5 > F64(visit.offer.side.sign) * lean
 }
 
 test "reading the customers earns half as much again as keeping near flat does" {
@@ -105,6 +113,7 @@ test "telling the customers apart beats the best rules that don't" {
   reading = average_profit(reader_accepts)
   expect reading >= average_profit(dealer_accepts) + 15
   expect reading >= average_profit(tape_reader_accepts) + 8
+  expect reading > average_profit(size_reader_accepts)
 }
 
 test "the robots earn what README.md says" {
@@ -113,5 +122,6 @@ test "the robots earn what README.md says" {
   expect profit_within_limit(least_eagerness: 1, limit: 5) == 44
   expect average_profit(dealer_accepts) == 52
   expect average_profit(tape_reader_accepts) == 60
+  expect average_profit(size_reader_accepts) == 67
   expect average_profit(reader_accepts) == 72
 }
