@@ -5,6 +5,8 @@
 - "Their own needs" is taken to include a mood for each hour: a point more on the price, a lot more, and a side to take when nothing else decides it. Moods are dealt before the round, without regard to the dice. Without them, two offers would give anyone away.
 - "Must trade whatever the price" is taken to mean that a forced customer offers their side at every visit, whatever it's worth, and pays more after a pass. The player may still refuse them all day.
 - Is the reward for reading the customers large enough (rule 7)? Just keeping near flat earns about three fifths as much, and following the largest offers, whoever makes them, over nine tenths. Widening the gap would mean changing the customers.
+- Should a round count from the bell? Today a player can watch five dice turn, quit, and leave a loss out of the closing score. The alternative is for quitting after the bell to settle the round.
+- Is a nine-digit seed secret enough (rule 5)? It's short so that it can be passed on, but someone who searches all of them for the names and the first hour's order can find the dice in minutes. The alternative is a much longer one.
 
 ## Rules that must always hold
 1. The dice never change once a round has begun, and nor does who saw which.
@@ -24,4 +26,5 @@
 - Guesses can be changed until the dice start to turn. They're scored, but earn nothing.
 - On the results, "Accepting everything" plays the same deal again with every answer yes. "Just the winners among your offers" adds up the gains among the offers that were really made.
 - q asks first if there are unsettled trades. Ctrl-C doesn't, and exits with 130.
-- In a terminal that's too small, the game waits. Only q works there, and it doesn't ask first.
+- The game waits, even during the reveal, behind the help or the question about quitting, and in a terminal that's too small. There, only q and its question work.
+- On the tape, a capital is a trade. An offer that was passed, or is still waiting, is a small letter.

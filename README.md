@@ -27,7 +27,7 @@ It needs a terminal of at least 80 by 24.
 | ?, q | Help, quit |
 
 ## What's proved
-These hold for every call that returns. The proofs stop at the game's state, and say nothing of the keys or of what's drawn.
+These hold for every call that returns. They're about the game's state and four of its keys, and say nothing of what's drawn.
 - The dice, and who saw which, never change during a round. There's a new deal only after the results. It follows from the seed and the round's number alone, and starts with no trades or guesses.
 - The customers, their moods and their order are drawn without looking at the dice, from the random numbers that come after the roll. That those numbers are unrelated to the dice is only tested.
 - Given the same public record, a customer makes the same offer whatever the dice that they haven't seen, and whoever the other customers really are.
@@ -37,16 +37,19 @@ These hold for every call that returns. The proofs stop at the game's state, and
 - An answer records exactly the offer that was waiting, and nothing in the round rewrites it. A pass gains and loses nothing.
 - An insider only offers a price that they expect to win on. A forced customer always offers their own side, at a price that's better for you than 21.
 - A round gives out its outcome only once all thirty offers have been answered.
-- A guess steps through the kinds in the same order whoever the customer is, and changes nothing else.
+- A guess steps through the kinds in the same order whoever the customer is, and changes nothing else. Once the dice start to turn, the guesses are fixed and trading can't reopen.
+- Only y accepts an offer, only n passes one, and only Space starts the reveal. That they always do is only tested.
+- q never quits with unsettled trades unless the question about them is already open, whatever the terminal's size.
 
-The compiler also stops the screens' code from reading the seed or the hidden deal, and from dealing a round itself (see package.stet). That code could still play a copy of the whole game to the reveal, which is left to the first test below.
+The compiler also stops the screens' code from reading the seed or the hidden deal, and from dealing a round itself (see package.stet). It can't answer an offer or start the reveal without the key, even in a copy of the game. Two things are left to the tests below: that no method of the game hands a screen a secret early, and that the code for the keys never puts back an earlier copy of the whole game.
 
 Ranges, overflow, and that no screen asks for the outcome before the reveal, are checked at run time.
 
 ## What's only tested
 - That the screen gives nothing away before the reveal. Over three rounds of random keys, each screen has to match that of a game with the same offers, but another seed, other dice and other motives.
-- That the figures on the screen are the right ones. A test player copies the offers off the screen into its own ledger, and checks the header, desk, board, tape, results and replay against it, over three rounds. "Accepting everything" is checked by playing the deal that way.
-- The keys, the wording, the layout, the choice of a fresh seed, and the score that's printed at the end.
+- That the figures on the screen are the right ones. A test player copies the offers off the screen into its own ledger, and checks the header, desk, board, tape, results and replay, with its reasons, against it, over three rounds. "Accepting everything" is checked by playing the deal that way.
+- That the game stands still behind the help, the question about quitting, and a terminal that's too small.
+- The other keys, the wording, the layout, the choice of a fresh seed, and the score that's printed at the end.
 - That the dice are fair, the mix of customers, and their tells.
 - That the dice say nothing about who is who, and that seats, names, moods, queues and the round before say nothing about either. This is counted a pair at a time over 6,000 deals, so it could miss a faint or rare link.
 - That skill pays, as below.
