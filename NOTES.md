@@ -1,26 +1,19 @@
 # Notes
 
-## Open questions
-- SPEC.md names two kinds of customer. There's a third here, the follower, who acts on the public record alone. Is that wanted?
-- "Their own needs" is taken to include a mood for each hour: a point more on the price, a lot more, and a side to take when nothing else decides it. Moods are dealt before the round, without regard to the dice. Without them, two offers would give anyone away.
-- "Must trade whatever the price" is taken to mean that a forced customer offers their side at every visit, whatever it's worth, and pays more after a pass. The player may still refuse them all day.
-- Is the reward for reading the customers large enough (rule 7)? Just keeping near flat earns about three fifths as much, and following the largest offers, whoever makes them, over nine tenths. Widening the gap would mean changing the customers.
-- Should a round count from the bell? Today a player can watch five dice turn, quit, and leave a loss out of the closing score. The alternative is for quitting after the bell to settle the round.
-- Is a nine-digit seed secret enough (rule 5)? It's short so that it can be passed on, but someone who searches all of them for the names and the first hour's order can find the dice in minutes. The alternative is a much longer one.
-
 ## Rules that must always hold
 1. The dice never change once a round has begun, and nor does who saw which.
 2. Customers act only on the dice they've seen, their own needs and the public record.
 3. My final profit is exactly the sum of each trade's gain or loss against the true total, and what I earned from each kind of customer adds up to it.
 4. When I accept, I get exactly the offer that I was shown. When I pass, nothing is traded. The board keeps both, and never rewrites them.
-5. Nothing but the customers' offers gives away the dice, or who is who, before the closing bell.
+5. Nothing but the customers' offers gives away the dice, or who is who, before the closing bell. This is about what the game shows its player.
 6. Eagerness is honest evidence: an insider never offers a trade that they expect to lose on, and a forced customer never changes sides.
-7. Reading the customers pays better than accepting or refusing blindly.
+7. Reading the customers pays better than accepting or refusing blindly. It needn't beat other ways to play.
 
 ## Other rules
+- A customer's needs include a mood for each hour: a point more on the price, a lot more, and a side to take when nothing else decides it. Moods are dealt before the round, without regard to the dice.
 - An insider values each die that they haven't seen at 3.5. They come back a lot bigger after each of their first two trades, but only if their estimate is at least 2 from 21.
-- A forced customer adds a lot after a pass, and a point for each of up to two passes in a row. A trade resets both.
-- A follower weighs the last three offers by other customers, by their lots, whether or not they were accepted.
+- A forced customer offers their side at every visit, and the player may refuse them all day. They add a lot after a pass, and a point for each of up to two passes in a row. A trade resets both.
+- A follower acts on the public record and their mood alone. They weigh the last three offers by other customers, by their lots, whether or not they were accepted.
 - The sixth customer is an insider in half of all rounds, and forced or a follower in a quarter each. Two insiders may have seen the same die.
 - A round's profit goes in the bank when its last die is turned. A round that's left before then doesn't count, and nothing is saved between sittings.
 - Guesses can be changed until the dice start to turn. They're scored, but earn nothing.
@@ -28,3 +21,4 @@
 - q asks first if there are unsettled trades. Ctrl-C doesn't, and exits with 130.
 - The game waits, even during the reveal, behind the help or the question about quitting, and in a terminal that's too small. There, only q and its question work.
 - On the tape, a capital is a trade. An offer that was passed, or is still waiting, is a small letter.
+- A fresh seed has at most nine digits, so that it can be passed on.

@@ -26,6 +26,10 @@ It needs a terminal of at least 80 by 24.
 | Enter | Start the next round, from the results |
 | ?, q | Help, quit |
 
+It has two limits:
+- Someone who searches the seeds with a program can find the dice, from the names and the order of the first hour. A fresh seed has only nine digits, so that takes minutes.
+- Alt-Y is read as Esc and then y, since a terminal sends both alike. So it closes the help or the question about quitting, and then accepts the offer.
+
 ## What's proved
 These hold for every call that returns. They're about the game's state and four of its keys, and say nothing of what's drawn.
 - The dice, and who saw which, never change during a round. There's a new deal only after the results. It follows from the seed and the round's number alone, and starts with no trades or guesses.
