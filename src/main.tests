@@ -12,6 +12,12 @@ with Env = FakeEnv.new(),
   Stdout, Console = FakeStdout.new(),
   Terminal = FakeTerminal.new()
 
+// What was printed after the game left the alternate screen.
+fn closing_line() -> Text {
+  output = Stdout.out.utf8_lossy()
+  output.split_text("\x1b[?1049l").last() else panic("a split has at least one part")
+}
+
 test "q quits, and the terminal is put back" {
   // If the q were lost, the program would rightly keep running.
   run_as_written()
@@ -55,6 +61,15 @@ test "the score at the end adds up the finished rounds, and leaves out one that 
   expect main() == 0
   bank = [1, 2].sum(number => played(Deal.new(7, number), [true; 30]).profit())
   expect Stdout.out.ends_with("{signed(bank)} after 2 rounds. For the same deals: --seed 7\n")
+}
+
+test "a loss still counts if the player sees it coming and quits" {
+  run_as_written()
+  Env.arguments = ["--seed", "2"]
+  Stdin.after(1s, " {"y".repeat(30)} ")
+  Stdin.after(3500ms, "qq")  // Five dice have turned.
+  expect main() == 0 and not Stdout.out.contains("Your profit")
+  expect closing_line() == "-57 after 1 round. For the same deals: --seed 2\n"
 }
 
 // Plays one round, accepting everything, and returns the seed that's printed at the end.
