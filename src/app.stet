@@ -109,6 +109,21 @@ pub fn App.outcome(self) -> Outcome {
   @round.outcome() else panic("trading only ends after the bell")
 }
 
+// The profit of each round that counts if the player leaves now.
+pub fn App.closing_profits(self) -> List<Int> {
+  spec earlier_rounds = @round_number - 1
+
+  // Every round whose bell has rung counts once, whatever is on the screen, and no other does.
+  claim result.first_items(earlier_rounds) == @profits.first_items(earlier_rounds)
+  claim if @round.book.entries.size == 30 {
+    result.size == earlier_rounds + 1 and result.last() == @round.outcome()?.profit()
+  } else {
+    result.size == earlier_rounds
+  }
+
+  @profits
+}
+
 // Whether quitting now would throw away trades that haven't been settled.
 pub fn App.has_open_trades(self) -> Bool {
   // Every trade counts until its round is in the bank, even if the position is flat.

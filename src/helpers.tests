@@ -9,6 +9,10 @@ import ./view
 
 pub type Answers = [Bool; visit_count]
 
+pub fn keys_for(answers: [Bool]) -> Text {
+  answers.map(yes => if yes { "y" } else { "n" }).join("")
+}
+
 pub fn played(dealt: Deal, answers: Answers) -> Outcome {
   var current = Round.new(dealt)
   for is_accepted in answers { current.answer(is_accepted) }

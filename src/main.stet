@@ -47,8 +47,9 @@ fn main() -> u8 {
     return io.report(1, "why-selling: can't use the terminal: {e}")
   }
 
-  rounds = app.profits.size.with_noun("round", "rounds")
-  Console.print("{signed(app.profits.sum())} after {rounds}. For the same deals: --seed {seed}")
+  profits = app.closing_profits()
+  rounds = profits.size.with_noun("round", "rounds")
+  Console.print("{signed(profits.sum())} after {rounds}. For the same deals: --seed {seed}")
 
   match ending {
     :quit => 0

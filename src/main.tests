@@ -1,9 +1,10 @@
 // These tests run the real main on a fake terminal. Time is simulated, so waiting takes no time.
+import random
 import sockets { FakeSignals }
 import system { FakeEnv, FakeLog, FakeStdin, FakeStdout }
 import unix { FakeTerminal }
 import ./deal { Deal }
-import ./helpers { played }
+import ./helpers { keys_for, played }
 
 with Env = FakeEnv.new(),
   Log = FakeLog.new(),
@@ -70,6 +71,59 @@ test "a loss still counts if the player sees it coming and quits" {
   Stdin.after(3500ms, "qq")  // Five dice have turned.
   expect main() == 0 and not Stdout.out.contains("Your profit")
   expect closing_line() == "-57 after 1 round. For the same deals: --seed 2\n"
+}
+
+// Where a player may be in a round, and the keys that follow their answers to get there.
+table Place     | answered: Size | keys: Str {
+  start         | 0              | ""
+  last_offer    | 29             | ""
+  bell          | 30             | ""
+  turning       | 30             | " "
+  results       | 30             | "  "
+  replay        | 30             | "  r"
+  results_again | 30             | "  rr"
+}
+
+type Cover = uncovered | help | small_terminal
+type WayOut = q | ctrl_c | term | int | hup | quit
+
+fn narrow_after(time: Duration) {
+  Terminal.after(time, 79, 24)
+  Signals.after(time, :winch)
+}
+
+fn leave_after(time: Duration, way_out: WayOut) {
+  match way_out {
+    :q => Stdin.after(time, "qq")
+    :ctrl_c => Stdin.after(time, "\x03")
+    :term => Signals.after(time, :term)
+    :int => Signals.after(time, :int)
+    :hup => Signals.after(time, :hup)
+    :quit => Signals.after(time, :quit)
+  }
+}
+
+test "however the player leaves, the score is that of every round whose bell has rung" {
+  set_time_limit(120s)  // It draws many thousands of frames.
+  run_as_written()
+  (earlier_rounds, place) = (each(0, 2), each(Place.all))
+  (cover, way_out) = (each(Cover.all), each(WayOut.all))
+  seed = Int(way_out)
+  var rng = random.new(seed), answers = [false; 30]
+  for edit answer in answers { answer = rng.chance(0.5) }
+
+  Env.arguments = ["--seed", "{seed}"]
+  Stdin.after(1s, " " + "{keys_for(answers)}  \r".repeat(earlier_rounds))
+  Stdin.after(2s, keys_for(answers[..place.answered]) + place.keys)
+  if cover == :help { Stdin.after(3s, "?") }
+  if cover == :small_terminal { narrow_after(3s) }
+  leave_after(4s, way_out)
+  expect main() == if way_out is :q { 0 } else { 130 }
+
+  bells = earlier_rounds + place.answered / 30
+  score = List.filled_by(bells, done => played(Deal.new(seed, done + 1), answers).profit()).sum()
+  rounds = bells.with_noun("round", "rounds")
+  expect closing_line() == "{signed(score)} after {rounds}. For the same deals: --seed {seed}\n"
 }
 
 // Plays one round, accepting everything, and returns the seed that's printed at the end.

@@ -1,10 +1,6 @@
 // These tests play the whole game by its keys, with no terminal.
 import ./deal { Deal }
-import ./helpers { Answers, Player, played }
-
-fn keys_for(answers: Answers) -> Text {
-  answers.map(yes => if yes { "y" } else { "n" }).join("")
-}
+import ./helpers { Answers, Player, keys_for, played }
 
 test "y accepts, n passes, and the profit goes in the bank" (seed: Int, answers: Answers) {
   var player = Player.new(seed)
