@@ -8,6 +8,8 @@
 5. Nothing but the customers' offers gives away the dice, or who is who, before the closing bell. This is about what the game shows its player.
 6. Eagerness is honest evidence: an insider never offers a trade that they expect to lose on, and a forced customer never changes sides.
 7. Reading the customers pays better than accepting or refusing blindly. It needn't beat other ways to play.
+8. My closing score is exactly the sum of my profits from every round whose bell has rung, each counted once, however I leave.
+9. Until the last die turns, the Bank on the screen says nothing about this round.
 
 ## Other rules
 - A customer's needs include a mood for each hour: a point more on the price, a lot more, and a side to take when nothing else decides it. Moods are dealt before the round, without regard to the dice.
@@ -15,10 +17,10 @@
 - A forced customer offers their side at every visit, and the player may refuse them all day. They add a lot after a pass, and a point for each of up to two passes in a row. A trade resets both.
 - A follower acts on the public record and their mood alone. They weigh the last three offers by other customers, by their lots, whether or not they were accepted.
 - The sixth customer is an insider in half of all rounds, and forced or a follower in a quarter each. Two insiders may have seen the same die.
-- A round's profit goes in the bank when its last die is turned. A round that's left before then doesn't count, and nothing is saved between sittings.
+- A round counts once its thirtieth offer is answered, even with no trades. A round that's left before then doesn't count, and nothing is saved between sittings.
 - Guesses can be changed until the dice start to turn. They're scored, but earn nothing.
 - On the results, "Accepting everything" plays the same deal again with every answer yes. "Just the winners among your offers" adds up the gains among the offers that were really made.
-- q asks first if there are unsettled trades. Ctrl-C doesn't, and exits with 130.
+- Before the bell, q asks first if the player has traded. After it, q quits at once. Ctrl-C never asks, and exits with 130.
 - The game waits, even during the reveal, behind the help or the question about quitting, and in a terminal that's too small. There, only q and its question work.
 - On the tape, a capital is a trade. An offer that was passed, or is still waiting, is a small letter.
 - A fresh seed has at most nine digits, so that it can be passed on.

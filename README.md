@@ -26,6 +26,8 @@ It needs a terminal of at least 80 by 24.
 | Enter | Start the next round, from the results |
 | ?, q | Help, quit |
 
+When you leave, it prints your score and the seed. A round counts from its bell, whether or not you stay for the dice.
+
 It has two limits:
 - Someone who searches the seeds with a program can find the dice, from the names and the order of the first hour. A fresh seed has only nine digits, so that takes minutes.
 - Alt-Y is read as Esc and then y, since a terminal sends both alike. So it closes the help or the question about quitting, and then accepts the offer.
@@ -38,12 +40,13 @@ These hold for every call that returns. They're about the game's state and four 
 - Your profit is exactly the sum of each trade's gain or loss against the true total. So are the earnings from each customer and each kind, and the three kinds add up to the profit.
 - Your position is the lots that you bought less those that you sold. "Just the winners" adds up exactly the offers that would have gained, and is never below your profit.
 - The bank keeps each round's profit once, from its results on, and never changes an earlier one. Adding them up for the screen is only tested.
+- The closing score is made of the profit of every round whose bell has rung, once each, and no other. Adding them up and printing them, however you leave, is only tested.
 - An answer records exactly the offer that was waiting, and nothing in the round rewrites it. A pass gains and loses nothing.
 - An insider only offers a price that they expect to win on. A forced customer always offers their own side, at a price that's better for you than 21.
 - A round gives out its outcome only once all thirty offers have been answered.
 - A guess steps through the kinds in the same order whoever the customer is, and changes nothing else. Once the dice start to turn, the guesses are fixed and trading can't reopen.
 - Only y accepts an offer, only n passes one, and only Space starts the reveal. That they always do is only tested.
-- q never quits with unsettled trades unless the question about them is already open, whatever the terminal's size.
+- Before the bell, q never quits a round in which you've traded unless the question about that is already open, whatever the terminal's size. That it quits at once after the bell is only tested.
 
 The compiler also stops the screens' code from reading the seed or the hidden deal, and from dealing a round itself (see package.stet). It can't answer an offer or start the reveal without the key, even in a copy of the game. Two things are left to the tests below: that no method of the game hands a screen a secret early, and that the code for the keys never puts back an earlier copy of the whole game.
 
@@ -53,7 +56,8 @@ Ranges, overflow, and that no screen asks for the outcome before the reveal, are
 - That the screen gives nothing away before the reveal. Over three rounds of random keys, each screen has to match that of a game with the same offers, but another seed, other dice and other motives.
 - That the figures on the screen are the right ones. A test player copies the offers off the screen into its own ledger, and checks the header, desk, board, tape, results and replay, with its reasons, against it, over three rounds. "Accepting everything" is checked by playing the deal that way.
 - That the game stands still behind the help, the question about quitting, and a terminal that's too small.
-- The other keys, the wording, the layout, the choice of a fresh seed, and the score that's printed at the end.
+- The other keys, the wording, the layout, and the choice of a fresh seed.
+- The line that's printed at the end, after q, Ctrl-C and four signals, from each phase of a round.
 - That the dice are fair, the mix of customers, and their tells.
 - That the dice say nothing about who is who, and that seats, names, moods, queues and the round before say nothing about either. This is counted a pair at a time over 6,000 deals, so it could miss a faint or rare link.
 - That skill pays, as below.

@@ -121,16 +121,20 @@ pub fn App.closing_profits(self) -> List<Int> {
     result.size == earlier_rounds
   }
 
-  @profits
+  if @phase is :trading | :revealing(_) and @round.outcome() is some(unbanked) {
+    @profits + [unbanked.profit()]
+  } else {
+    @profits
+  }
 }
 
 // Whether quitting now would throw away trades that haven't been settled.
 pub fn App.has_open_trades(self) -> Bool {
-  // Every trade counts until its round is in the bank, even if the position is flat.
+  // Every trade is open until the bell, even if the position is flat.
   claim result
-    == (@profits.size < @round_number and @round.book.entries.any(entry => entry.is_accepted))
+    == (@round.book.entries.size < 30 and @round.book.entries.any(entry => entry.is_accepted))
 
-  @phase is :trading | :revealing(_) and @round.book.entries.any(entry => entry.is_accepted)
+  @round.visit() is not none and @round.book.entries.any(entry => entry.is_accepted)
 }
 
 pub fn App.begin_reveal(edit self) {

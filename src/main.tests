@@ -64,13 +64,39 @@ test "the score at the end adds up the finished rounds, and leaves out one that 
   expect Stdout.out.ends_with("{signed(bank)} after 2 rounds. For the same deals: --seed 7\n")
 }
 
+fn narrow_after(time: Duration) {
+  Terminal.after(time, 79, 24)
+  Signals.after(time, :winch)
+}
+
 test "a loss still counts if the player sees it coming and quits" {
   run_as_written()
   Env.arguments = ["--seed", "2"]
   Stdin.after(1s, " {"y".repeat(30)} ")
-  Stdin.after(3500ms, "qq")  // Five dice have turned.
-  expect main() == 0 and not Stdout.out.contains("Your profit")
+  Stdin.after(3500ms, each("q", "qq"))  // Five dice have turned.
+  expect main() == 0 and not Stdout.out.contains("Results")
   expect closing_line() == "-57 after 1 round. For the same deals: --seed 2\n"
+}
+
+test "from the bell on, one q quits, and the round counts once" {
+  run_as_written()
+  Env.arguments = ["--seed", "2"]
+  Stdin.after(1s, " {"y".repeat(30)}" + each("", "?", "  ", "  r", "  \r"))
+  is_narrow = each(false, true)
+  if is_narrow { narrow_after(2s) }
+  Stdin.after(3s, "q")
+  expect main() == 0 and Stdout.out.contains("terminal") == is_narrow
+  expect closing_line() == "-57 after 1 round. For the same deals: --seed 2\n"
+}
+
+test "Ctrl-C or SIGTERM at the second bell counts both rounds" {
+  run_as_written()
+  Env.arguments = ["--seed", "6"]
+  is_signal = each(false, true)
+  Stdin.after(1s, " {"y".repeat(30)}  \r{"y".repeat(30)}" + if is_signal { "" } else { "\x03" })
+  if is_signal { Signals.after(2s, :term) }
+  expect main() == 130 and (Signals.exit_signal == :term) == is_signal
+  expect closing_line() == "-8 after 2 rounds. For the same deals: --seed 6\n"
 }
 
 // Where a player may be in a round, and the keys that follow their answers to get there.
@@ -86,11 +112,6 @@ table Place     | answered: Size | keys: Str {
 
 type Cover = uncovered | help | small_terminal
 type WayOut = q | ctrl_c | term | int | hup | quit
-
-fn narrow_after(time: Duration) {
-  Terminal.after(time, 79, 24)
-  Signals.after(time, :winch)
-}
 
 fn leave_after(time: Duration, way_out: WayOut) {
   match way_out {

@@ -49,6 +49,13 @@ test "the next round has a new deal, and the bank counts each round once" {
     == [1, 2].map(number => played(Deal.new(7, number), [true; 30]).profit())
 }
 
+test "at the bell, the bank on the screen has only the earlier rounds" {
+  bell = "y".repeat(30)
+  var loser = Player.new(2), winner = Player.new(6)
+  expect loser.press(bell).contains("Bank 0\n")
+  expect winner.press("{bell}  \r{bell}").contains("Bank +207\n")
+}
+
 test "a number key steps through the guesses, even after the bell" {
   var player = Player.new()
   _ = player.press("1223334444" + "n".repeat(30) + "6")
@@ -123,18 +130,21 @@ test "quitting asks first, but only if there are trades to lose" {
   }
 }
 
-test "quitting still asks at the bell, and while the dice turn" {
+test "quitting asks up to the last offer, and not at the bell or while the dice turn" {
   var player = Player.new()
-  screen = player.press("y".repeat(30) + each("q", " q"))
-  expect screen.contains("unsettled?") and not player.session.has_quit()
+  expect player.press("y".repeat(29) + "q").contains("unsettled?")
+  expect not player.session.has_quit()
+
+  _ = player.press(" y" + each("q", " q"))
+  expect player.session.has_quit()
 }
 
-test "the dice wait while the player is asked about quitting" {
+test "the dice wait behind the help" {
   var player = Player.new()
-  asked = player.press("y".repeat(30) + " q")
+  covered = player.press("y".repeat(30) + " ?")
   for _ in 0..6 {
     player.session.advance(time_per_die)
-    expect player.press("") == asked
+    expect player.press("") == covered
   }
 
   _ = player.press(" ")
