@@ -1,6 +1,6 @@
 // These tests play the whole game by its keys, with no terminal.
 import ./deal { Deal }
-import ./helpers { Answers, Player, keys_for, played }
+import ./helpers { Answers, Player, keys_for, played, squeezed }
 
 test "y accepts, n passes, and the profit goes in the bank" (seed: Int, answers: Answers) {
   var player = Player.new(seed)
@@ -193,6 +193,14 @@ test "no key but y and n answers an offer" {
 
     expect other.app.round.book.entries.map(entry => entry.is_accepted) == expected
   }
+}
+
+test "a round can be played and replayed with Caps Lock on" {
+  var player = Player.new(7)
+  results = player.press("Y".repeat(30) + "  ")
+  expect squeezed(results).contains("Your profit +137 ")
+  expect player.press("R").contains("Replay 1 of 30")
+  expect player.press("R") == results
 }
 
 test "a terminal that's too small pauses the game" {
