@@ -158,15 +158,20 @@ fn keys_to_any_phase() -> Text {
   each("yn", bell, "{bell} ", "{bell}  ", "{bell}  r")
 }
 
-test "whatever covers the game, neither time nor a key moves it on" {
-  var player = Player.new()
-  _ = player.press(keys_to_any_phase())
+// Covers the game with each overlay in turn, and then with a terminal that's too small.
+fn cover_in_any_way(edit player: Player) {
   cover = each(0..=app.Overlay.all.size)
   if app.Overlay.all.get(cover) is some(overlay) {
     player.app.overlay = overlay
   } else {
     player.session.resize((79, 24))
   }
+}
+
+test "whatever covers the game, neither time nor a key moves it on" {
+  var player = Player.new()
+  _ = player.press(keys_to_any_phase())
+  cover_in_any_way(edit player)
 
   before = copy player.app
   for keys in ["", "y", "n", "1", "r", "\x1b[C", "\x1b[F", ""] {
@@ -201,6 +206,18 @@ test "a round can be played and replayed with Caps Lock on" {
   expect squeezed(results).contains("Your profit +137 ")
   expect player.press("R").contains("Replay 1 of 30")
   expect player.press("R") == results
+}
+
+test "on every screen, each capital does just what its small letter does" {
+  var player = Player.new()
+  _ = player.press(keys_to_any_phase())
+  if each(false, true) { cover_in_any_way(edit player) }
+
+  for letter in "abcdefghijklmnopqrstuvwxyz".chars {
+    var small = copy player, capital = copy player
+    expect capital.press("{letter.upper_ascii()}") == small.press("{letter}")
+    expect capital.app == small.app and capital.session.has_quit() == small.session.has_quit()
+  }
 }
 
 test "a terminal that's too small pauses the game" {
