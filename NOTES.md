@@ -10,6 +10,7 @@
 7. Reading the customers pays better than accepting or refusing blindly. It needn't beat other ways to play.
 8. My closing score is exactly the sum of my profits from every round whose bell has rung, each counted once, however I leave.
 9. Until the last die turns, the Bank on the screen says nothing about this round.
+10. A capital letter does exactly what its small letter does.
 
 ## Other rules
 - A customer's needs include a mood for each hour: a point more on the price, a lot more, and a side to take when nothing else decides it. Moods are dealt before the round, without regard to the dice.

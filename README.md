@@ -26,7 +26,7 @@ It needs a terminal of at least 80 by 24.
 | Enter | Start the next round, from the results |
 | ?, q | Help, quit |
 
-When you leave, it prints your score and the seed. A round counts from its bell, whether or not you stay for the dice.
+Caps Lock makes no difference. When you leave, it prints your score and the seed. A round counts from its bell, whether or not you stay for the dice.
 
 It has two limits:
 - Someone who searches the seeds with a program can find the dice, from the names and the order of the first hour. A fresh seed has only nine digits, so that takes minutes.
@@ -45,7 +45,7 @@ These hold for every call that returns. They're about the game's state and four 
 - An insider only offers a price that they expect to win on. A forced customer always offers their own side, at a price that's better for you than 21.
 - A round gives out its outcome only once all thirty offers have been answered.
 - A guess steps through the kinds in the same order whoever the customer is, and changes nothing else. Once the dice start to turn, the guesses are fixed and trading can't reopen.
-- Only y accepts an offer, only n passes one, and only Space starts the reveal. That they always do is only tested.
+- Only y or Y accepts an offer, only n or N passes one, and only Space starts the reveal. That they always do is only tested.
 - Before the bell, q never quits a round in which you've traded unless the question about that is already open, whatever the terminal's size. That it quits at once after the bell is only tested.
 
 The compiler also stops the screens' code from reading the seed or the hidden deal, and from dealing a round itself (see package.stet). It can't answer an offer or start the reveal without the key, even in a copy of the game. Two things are left to the tests below: that no method of the game hands a screen a secret early, and that the code for the keys never puts back an earlier copy of the whole game.
@@ -56,6 +56,7 @@ Ranges, overflow, and that no screen asks for the outcome before the reveal, are
 - That the screen gives nothing away before the reveal. Over three rounds of random keys, each screen has to match that of a game with the same offers, but another seed, other dice and other motives.
 - That the figures on the screen are the right ones. A test player copies the offers off the screen into its own ledger, and checks the header, desk, board, tape, results and replay, with its reasons, against it, over three rounds. "Accepting everything" is checked by playing the deal that way.
 - That the game stands still behind the help, the question about quitting, and a terminal that's too small.
+- That each capital does what its small letter does, on every screen.
 - The other keys, the wording, the layout, and the choice of a fresh seed.
 - The line that's printed at the end, after q, Ctrl-C and four signals, from each phase of a round.
 - That the dice are fair, the mix of customers, and their tells.

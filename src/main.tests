@@ -99,6 +99,23 @@ test "Ctrl-C or SIGTERM at the second bell counts both rounds" {
   expect closing_line() == "-8 after 2 rounds. For the same deals: --seed 6\n"
 }
 
+test "a round that's left one offer before the bell doesn't count" {
+  run_as_written()
+  Env.arguments = ["--seed", "6"]
+  Stdin.after(1s, " {"y".repeat(30)}  \r{"y".repeat(29)}QYNQ")
+  expect main() == 0
+  expect closing_line() == "+207 after 1 round. For the same deals: --seed 6\n"
+}
+
+test "a round with no trades counts from its thirtieth answer" {
+  run_as_written()
+  Env.arguments = ["--seed", "2"]
+  (passes, rounds) = each((30, "1 round"), (29, "0 rounds"))
+  Stdin.after(1s, " {"N".repeat(passes)}q")
+  expect main() == 0
+  expect closing_line() == "0 after {rounds}. For the same deals: --seed 2\n"
+}
+
 // Where a player may be in a round, and the keys that follow their answers to get there.
 table Place     | answered: Size | keys: Str {
   start         | 0              | ""

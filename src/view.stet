@@ -1,5 +1,6 @@
 // How each phase's screen is laid out, and what each key does.
 import extra/term_ui as ui
+import extra/tui
 import ./app { App }
 import ./board_view
 import ./book { Entry }
@@ -28,11 +29,15 @@ pub fn show(edit app: App) {
   // Only y accepts, only n passes and only Space reveals, even in a copy of the game. So no screen
   // can play ahead by itself to see what's coming.
   claim before App.answer(_, is_accepted) {
-    last ui.is_pressed(key) returned true and key == :char(if is_accepted { 'y' } else { 'n' })
+    last ui.is_pressed(key) returned true
+      and if is_accepted { key is :char('y' | 'Y') } else { key is :char('n' | 'N') }
   }
 
   claim never uses App.answer except [trading]
   claim before App.begin_reveal(_) { last ui.is_pressed(key) returned true and key == :char(' ') }
+
+  // No screen has a key that stops working with Caps Lock on. A dialog's own keys just scroll it.
+  claim never uses ui.is_pressed except [is_pressed, ui.dialog]
 
   is_asking = app.overlay == :quit_question
   ui.with_size((columns, rows) => {
@@ -49,6 +54,12 @@ pub fn show(edit app: App) {
   if is_asking { quit_question(edit app) }
 }
 
+// A small letter stands for its capital too, which isn't listed among the keys.
+fn is_pressed(key: tui.Key, help: Str = "") -> Bool {
+  if ui.is_pressed(key, help: help) { return true }
+  key is :char(letter) and letter is 'a'..='z' and ui.is_pressed(:char(letter.upper_ascii()))
+}
+
 // The game's keys are off, so that nobody accepts an offer that they can't see.
 fn too_small(edit app: App) {
   ui.text(
@@ -58,26 +69,22 @@ fn too_small(edit app: App) {
 }
 
 fn quit_key(edit app: App) {
-  if ui.is_pressed(:char('q'), help: "quit") {
+  if is_pressed(:char('q'), help: "quit") {
     if app.has_open_trades() { app.overlay = :quit_question } else { ui.quit() }
   }
 }
 
 fn help(edit app: App) {
   help_view.show()
-  if ui.is_pressed(:char(' '), help: "play") { app.overlay = none }
-  if ui.is_pressed(:enter) or ui.is_pressed(:escape) or ui.is_pressed(:char('?')) {
-    app.overlay = none
-  }
+  if is_pressed(:char(' '), help: "play") { app.overlay = none }
+  if is_pressed(:enter) or is_pressed(:escape) or is_pressed(:char('?')) { app.overlay = none }
 }
 
 // It isn't answered by y or n, which the player may be pressing quickly.
 fn quit_question(edit app: App) {
   ui.dialog("quit", "Leave your trades unsettled?", () => {
-    if ui.is_pressed(:char('q'), help: "quit") { ui.quit() }
-    if ui.is_pressed(:char(' '), help: "keep playing") or ui.is_pressed(:escape) {
-      app.overlay = none
-    }
+    if is_pressed(:char('q'), help: "quit") { ui.quit() }
+    if is_pressed(:char(' '), help: "keep playing") or is_pressed(:escape) { app.overlay = none }
 
     ui.key_help()
   })
@@ -91,7 +98,7 @@ fn game(edit app: App) {
     :replay(step) => replay(edit app, step)
   }
 
-  if ui.is_pressed(:char('?'), help: "help") { app.overlay = :help }
+  if is_pressed(:char('?'), help: "help") { app.overlay = :help }
 }
 
 fn centered(children: fn()) {
@@ -164,14 +171,14 @@ fn trading(edit app: App) {
 
   trading_floor(app, [none; dice_count])
   if app.round.visit() is none {
-    if ui.is_pressed(:char(' '), help: "reveal the dice") { app.begin_reveal() }
+    if is_pressed(:char(' '), help: "reveal the dice") { app.begin_reveal() }
   } else {
-    if ui.is_pressed(:char('y'), help: "accept") { app.answer(true) }
-    if ui.is_pressed(:char('n'), help: "pass") { app.answer(false) }
+    if is_pressed(:char('y'), help: "accept") { app.answer(true) }
+    if is_pressed(:char('n'), help: "pass") { app.answer(false) }
   }
 
   for seat, key in seat_keys {
-    if ui.is_pressed(:char(key)) { app.change_guess(seat) }
+    if is_pressed(:char(key)) { app.change_guess(seat) }
   }
 }
 
@@ -182,7 +189,7 @@ fn revealing(edit app: App, turned: Size) {
 
   // A dialog takes the keys, but it doesn't stop timers.
   if app.overlay is none and ui.every("turn a die", time_per_die) { app.turn_die() }
-  if ui.is_pressed(:char(' '), help: "turn them all") { app.finish_reveal() }
+  if is_pressed(:char(' '), help: "turn them all") { app.finish_reveal() }
 }
 
 fn results(edit app: App) {
@@ -195,8 +202,8 @@ fn results(edit app: App) {
   )
   results_view.who_knew_what(outcome, app.guesses)
 
-  if ui.is_pressed(:char('r'), help: "replay") { app.replay(0) }
-  if ui.is_pressed(:enter, help: "next round") { app.next_round() }
+  if is_pressed(:char('r'), help: "replay") { app.replay(0) }
+  if is_pressed(:enter, help: "next round") { app.next_round() }
 }
 
 fn replay(edit app: App, step: Step) {
@@ -210,9 +217,9 @@ fn replay(edit app: App, step: Step) {
   board_view.show_replay(outcome, step)
   replay_view.running_totals(outcome, step)
 
-  if ui.is_pressed(:right, help: "next") and Step.of(step + 1) is some(next) { app.replay(next) }
-  if ui.is_pressed(:left, help: "back") and Step.of(step - 1) is some(back) { app.replay(back) }
-  if ui.is_pressed(:home, help: "first") { app.replay(0) }
-  if ui.is_pressed(:end, help: "last") { app.replay(visit_count - 1) }
-  if ui.is_pressed(:char('r'), help: "results") or ui.is_pressed(:escape) { app.leave_replay() }
+  if is_pressed(:right, help: "next") and Step.of(step + 1) is some(next) { app.replay(next) }
+  if is_pressed(:left, help: "back") and Step.of(step - 1) is some(back) { app.replay(back) }
+  if is_pressed(:home, help: "first") { app.replay(0) }
+  if is_pressed(:end, help: "last") { app.replay(visit_count - 1) }
+  if is_pressed(:char('r'), help: "results") or is_pressed(:escape) { app.leave_replay() }
 }

@@ -15,6 +15,7 @@ test "the keys and the board's marks are labeled with what they mean" {
   var player = Player.new()
   screen = player.press("")
   expect screen.contains("y accept  n pass") and screen.contains("✓ traded  · passed")
+  expect squeezed(screen).ends_with("\ny accept n pass ? help q quit 1-6 guess who is who")
 }
 
 test "keys that run past the bell neither trade nor reveal" {
@@ -191,8 +192,8 @@ test "no key but y and n answers an offer" {
     other.session.send_event(event)
     _ = other.frame()
     expected: List<Bool> = match event {
-      :key(:char('y'), _) => [true, false, true]
-      :key(:char('n'), _) => [true, false, false]
+      :key(:char('y' | 'Y'), _) => [true, false, true]
+      :key(:char('n' | 'N'), _) => [true, false, false]
       else => [true, false]
     }
 
@@ -206,6 +207,16 @@ test "a round can be played and replayed with Caps Lock on" {
   expect squeezed(results).contains("Your profit +137 ")
   expect player.press("R").contains("Replay 1 of 30")
   expect player.press("R") == results
+}
+
+test "Q asks before the bell, and only another Q answers" {
+  var player = Player.new(6)
+  asked = player.press("{"y".repeat(30)}  \r{"y".repeat(29)}Q")
+  expect asked.contains("Leave your trades unsettled?")
+  expect player.press("Y") == asked and player.press("N") == asked
+  expect not player.session.has_quit()
+  _ = player.press("Q")
+  expect player.session.has_quit()
 }
 
 test "on every screen, each capital does just what its small letter does" {
