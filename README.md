@@ -33,13 +33,13 @@ It has two limits:
 - Alt-Y is read as Esc and then y, since a terminal sends both alike. So it closes the help or the question about quitting, and then accepts the offer.
 
 ## What's proved
-These hold for every call that returns. They're about the game's state and four of its keys, and say nothing of what's drawn.
+These hold for every call that returns. They're about the game's state and four of its keys, and apart from the Bank they say nothing of what's drawn.
 - The dice, and who saw which, never change during a round. There's a new deal only after the results. It follows from the seed and the round's number alone, and starts with no trades or guesses.
 - The customers, their moods and their order are drawn without looking at the dice, from the random numbers that come after the roll. That those numbers are unrelated to the dice is only tested.
 - Given the same public record, a customer makes the same offer whatever the dice that they haven't seen, and whoever the other customers really are.
 - Your profit is exactly the sum of each trade's gain or loss against the true total. So are the earnings from each customer and each kind, and the three kinds add up to the profit.
 - Your position is the lots that you bought less those that you sold. "Just the winners" adds up exactly the offers that would have gained, and is never below your profit.
-- The bank keeps each round's profit once, from its results on, and never changes an earlier one. Adding them up for the screen is only tested.
+- The bank keeps each round's profit once, from its results on, and never changes an earlier one. Until the last die turns, the amount that's formatted for the Bank is the total of the earlier rounds, and the header can't reach the dice at all. Drawing it, and the amount from then on, are only tested.
 - The closing score is made of the profit of every round whose bell has rung, once each, and no other. Adding them up and printing them, however you leave, is only tested.
 - An answer records exactly the offer that was waiting, and nothing in the round rewrites it. A pass gains and loses nothing.
 - An insider only offers a price that they expect to win on. A forced customer always offers their own side, at a price that's better for you than 21.
@@ -48,12 +48,17 @@ These hold for every call that returns. They're about the game's state and four 
 - Only y or Y accepts an offer, only n or N passes one, and only Space starts the reveal. That they always do is only tested.
 - Before the bell, q never quits a round in which you've traded unless the question about that is already open, whatever the terminal's size. That it quits at once after the bell is only tested.
 
-The compiler also stops the screens' code from reading the seed or the hidden deal, and from dealing a round itself (see package.stet). It can't answer an offer or start the reveal without the key, even in a copy of the game. Two things are left to the tests below: that no method of the game hands a screen a secret early, and that the code for the keys never puts back an earlier copy of the whole game.
+The compiler also keeps the seed and the deal from the screens, in every round and through any method that's added. A screen can reach them in only four ways: a customer's name, the offer that's waiting, the outcome once the reveal has started, and starting the next round. It can't read the closing score or deal a round itself (see package.stet). Nor can it answer an offer or start the reveal without the key, even in a copy of the game.
+
+These are still open. The tests below would catch them only on the screens and in the rounds that they play.
+- Code that rightly holds a secret could pass it on some other way. The dealer could hide a motive in a customer's name, or main could draw the seed.
+- Once the reveal has started, a screen has the whole outcome, and could show a die before its turn.
+- The code for the keys could put back an earlier copy of the whole game.
 
 Ranges, overflow, and that no screen asks for the outcome before the reveal, are checked at run time.
 
 ## What's only tested
-- That the screen gives nothing away before the reveal. Over three rounds of random keys, each screen has to match that of a game with the same offers, but another seed, other dice and other motives.
+- That the screen gives nothing away before the reveal. Over three rounds of random keys, from round 1, 4 or 999, each screen has to match that of a game with the same offers, but another seed, other dice and other motives.
 - That the figures on the screen are the right ones. A test player copies the offers off the screen into its own ledger, and checks the header, desk, board, tape, results and replay, with its reasons, against it, over three rounds. "Accepting everything" is checked by playing the deal that way.
 - That the game stands still behind the help, the question about quitting, and a terminal that's too small.
 - That each capital does what its small letter does, on every screen.
@@ -84,6 +89,7 @@ So reading the customers pays best, but most of its profit can be had without. I
 | dice, book | The dice, the public record and the accounts |
 | customer, deal | How offers are chosen, and all that chance decides |
 | round, outcome | A round with its secrets kept, and one with them revealed |
-| app | The phases, the guesses and the bank |
+| hidden | The wrapper that keeps the seed and the deal from the screens |
+| app | The phases, the guesses, the bank and the closing score |
 | view, `*_view`, look | The keys and the layout, each panel, and their shared styles |
 | main | The command line and the terminal |

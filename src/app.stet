@@ -3,6 +3,7 @@ import ./book { Entry, Seat, seat_count }
 import ./customer { Kind }
 import ./deal { Deal, Step }
 import ./dice { dice_count }
+import ./hidden { Hidden, hide }
 import ./outcome { Outcome }
 import ./round { Round }
 
@@ -18,7 +19,7 @@ pub type Overlay = help | quit_question
 pub type App {
   pub overlay: Overlay? = :help,
   // The seed gives away every deal, so the views can't read it.
-  seed: Int,
+  seed: Hidden<Int>,
   pub readonly round_number: Int = 1,
   pub readonly round: Round,
   pub readonly phase: Phase = :trading,
@@ -29,7 +30,7 @@ pub type App {
   claim @phase is :trading or @round.book.entries.size == deal.visit_count
 
   // However a round was started, it has the deal for its seed and number.
-  claim @round.is_same_deal(Round.new(Deal.new(@seed, @round_number)))
+  claim @round.is_same_deal(Round.new(Deal.new(@seed.open(), @round_number)))
 
   // No key deals new dice, except to start a new round once this one's results are in.
   claim every pub method {
@@ -61,14 +62,23 @@ pub type App {
   // How the player does has no effect on later deals.
   claim every pub method { @seed == old @seed }
 
+// Any field that isn't named here has its default, so dealing can't leave a secret in one.
 spec fn App.is_freshly_dealt(self) -> Bool {
-  @round.book.entries.is_empty() and @guesses.all(guess => guess is none)
+  bare = App {
+    overlay: @overlay,
+    seed: @seed,
+    round_number: @round_number,
+    round: @round,
+    profits: @profits,
+  }
+
+  @round.book.entries.is_empty() and @guesses.all(guess => guess is none) and identical(self, bare)
 }
 
 pub fn App.new(seed: Int) -> App {
-  claim result.seed == seed and result.round_number == 1 and result.is_freshly_dealt()
+  claim result.seed.open() == seed and result.round_number == 1 and result.is_freshly_dealt()
 
-  App { seed, round: Round.new(Deal.new(seed, 1)) }
+  App { seed: hide(seed), round: Round.new(Deal.new(seed, 1)) }
 }
 
 pub fn App.answer(edit self, is_accepted: Bool) {
@@ -169,5 +179,5 @@ pub fn App.next_round(edit self) {
   @phase = :trading
   @guesses = [none; seat_count]
   @round_number += 1
-  @round = Round.new(Deal.new(@seed, @round_number))
+  @round = Round.new(Deal.new(@seed.open(), @round_number))
 }

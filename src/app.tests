@@ -8,7 +8,7 @@ import ./view
 
 // Every screen up to the bell, with its colors.
 fn screens(dealt: Deal, answers: [Bool]) -> List<List<List<tui.Run>>> {
-  var app = App { overlay: none, seed: 0, round: Round.new(dealt) }
+  var app = App { overlay: none, seed: hide(0), round: Round.new(dealt) }
   var session = ui.Session.new((80, 24))
   keys: List<Text> = [""] + answers.map(yes => Text(if yes { "y" } else { "n" }))
   keys.map(key => {
@@ -47,9 +47,10 @@ test "the screen doesn't give away who is who" {
 // a new lookalike after each one, so whatever is drawn or remembered from a secret will differ.
 test "no key in any round shows anything of the seed, the dice or who is who" {
   set_time_limit(120s)
-  seed = each(0..4)
-  var real = Player.new(seed), twin = Player.new(seed + 1000), rng = random.new(seed)
-  while real.app.round_number <= 3 {
+  (seed, first_round) = each((0, 1), (1, 1), (2, 1), (3, 1), (4, 4), (5, 999))
+  var real = Player.new(seed, first_round), twin = Player.new(seed + 1000, first_round)
+  var rng = random.new(seed)
+  while real.app.round_number < first_round + 3 {
     events = real.session.active_events()
     expect events == twin.session.active_events()
     event = events[rng.below(events.size)]

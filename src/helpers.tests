@@ -57,9 +57,16 @@ pub fn squeezed(screen: Str) -> Text {
 // Someone who plays the whole game by its keys, with no terminal.
 pub data Player { app: App, session: ui.Session }
 
-// A player who has just closed the opening help.
-pub fn Player.new(seed: Int = 7) -> Player {
+// A player who has just closed the opening help, and passed every offer of any earlier rounds.
+pub fn Player.new(seed: Int = 7, round_number: Int = 1) -> Player {
   var player = Player { app: App.new(seed), session: ui.Session.new((80, 24)) }
+  for _ in 1..round_number {
+    for _ in 0..visit_count { player.app.answer(false) }
+    player.app.begin_reveal()
+    player.app.finish_reveal()
+    player.app.next_round()
+  }
+
   _ = player.press(" ")
   player
 }

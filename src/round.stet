@@ -1,41 +1,48 @@
 // A round in play. It keeps the deal to itself until the closing bell.
 import ./book { Book, Entry, Offer, Seat }
 import ./deal { Deal, visit_count }
+import ./hidden { Hidden, hide }
 import ./outcome { Outcome }
 
 // A customer who is waiting for an answer.
 pub data Visit { seat: Seat, offer: Offer }
 
-pub type Round { deal: Deal, pub readonly book: Book }
+pub type Round { deal: Hidden<Deal>, pub readonly book: Book }
   claim @book.entries.size <= visit_count
 
   // The dice never change, and nor does who saw which.
   claim every method { @deal == old @deal }
 
 pub fn Round.new(take dealt: Deal) -> Round {
-  claim result.deal == old dealt and result.book.entries.is_empty()
+  claim result.deal.open() == old dealt and result.book.entries.is_empty()
 
-  Round { deal: dealt, book: Book.new() }
+  // Nothing from the deal is kept where it isn't hidden.
+  claim identical(result, Round { deal: result.deal, book: Book.new() })
+
+  Round { deal: hide(dealt), book: Book.new() }
 }
 
 pub spec fn Round.is_same_deal(self, other: Round) -> Bool { @deal == other.deal }
 
 pub fn Round.name(self, seat: Seat) -> Str {
   // Views can call this before the bell, so it mustn't come to say any more.
-  claim result == @deal.customers[seat].name
+  claim result == @deal.open().customers[seat].name
 
-  @deal.customers[seat].name
+  @deal.open().customers[seat].name
 }
 
 // Returns none once the bell has rung.
 pub fn Round.visit(self) -> Visit? {
+  spec truth = @deal.open()
+
   claim (result is none) == (@book.entries.size == 30)
   claim if result is some(visit) {
-    visit.seat == @deal.next_seat(@book.entries) and visit.offer == @deal.next_offer(@book.entries)
+    visit == Visit { seat: truth.next_seat(@book.entries), offer: truth.next_offer(@book.entries) }
   }
 
   if @book.entries.size == visit_count { return none }
-  Visit { seat: @deal.next_seat(@book.entries), offer: @deal.next_offer(@book.entries) }
+  dealt = @deal.open()
+  Visit { seat: dealt.next_seat(@book.entries), offer: dealt.next_offer(@book.entries) }
 }
 
 pub fn Round.answer(edit self, is_accepted: Bool) {
@@ -53,8 +60,10 @@ pub fn Round.answer(edit self, is_accepted: Bool) {
 // This is the only way to the dice and the customers' motives.
 pub fn Round.outcome(self) -> Outcome? {
   claim (result is not none) == (@book.entries.size == 30)
-  claim if result is some(shown) { shown.deal == @deal and shown.book.entries == @book.entries }
+  claim if result is some(shown) {
+    shown.deal == @deal.open() and shown.book.entries == @book.entries
+  }
 
   if @book.entries.size < visit_count { return none }
-  Outcome { deal: @deal, book: @book }
+  Outcome { deal: @deal.open(), book: @book }
 }

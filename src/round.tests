@@ -36,8 +36,8 @@ pub fn lookalike_of(real: Round, edit rng: Rng) -> Round {
       if other.next_offer(real.book.entries) != visit.offer { continue }
     }
 
-    for seat, person in real.deal.customers { other.customers[seat].name = person.name }
-    return Round { deal: other, book: real.book }
+    for seat, person in real.deal.open().customers { other.customers[seat].name = person.name }
+    return Round { deal: hide(other), book: real.book }
   }
 
   panic("no other deal has this offer")
@@ -55,8 +55,9 @@ test "a lookalike has the same public record, and often other secrets" {
     // The customer at the desk is the hardest to disguise, since a late offer seldom fits two
     // kinds.
     seat = real.visit()?.seat else 0
-    if other.deal.dice.sum() != real.deal.dice.sum() { other_totals += 1 }
-    if other.deal.customers[seat].motive.kind() != real.deal.customers[seat].motive.kind() {
+    if other.deal.open().dice.sum() != real.deal.open().dice.sum() { other_totals += 1 }
+    if other.deal.open().customers[seat].motive.kind()
+        != real.deal.open().customers[seat].motive.kind() {
       other_kinds += 1
     }
   }

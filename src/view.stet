@@ -9,9 +9,11 @@ import ./desk_view
 import ./dice { Glimpse, dice_count, glimpse_of }
 import ./dice_view
 import ./help_view
+import ./hidden { Hidden }
 import ./look { bold, dim, line, money, plain }
 import ./replay_view
 import ./results_view
+import ./round { Round }
 import ./tape_view
 
 const screen_columns = 80
@@ -35,6 +37,10 @@ pub fn show(edit app: App) {
 
   claim never uses App.answer except [trading]
   claim before App.begin_reveal(_) { last ui.is_pressed(key) returned true and key == :char(' ') }
+
+  // No screen reaches the seed or the deal, however indirectly, except by these. The claims of each
+  // say exactly what it lets out.
+  claim never uses Hidden.open except [Round.name, Round.visit, App.outcome, App.next_round]
 
   // No screen has a key that stops working with Caps Lock on. A dialog's own keys just scroll it.
   claim never uses ui.is_pressed except [is_pressed, ui.dialog]
@@ -123,6 +129,15 @@ fn key_help(app: App) {
 }
 
 fn header(app: App) {
+  // Until the last die turns, the Bank is that of the earlier rounds alone.
+  claim before money(amount) {
+    if app.phase is :trading | :revealing(_) {
+      amount == app.profits.first_items(app.round_number - 1).sum()
+    }
+  }
+
+  claim never uses Hidden.open
+
   position = app.round.book.position
   holding = if position > 0 {
     "long {position}"

@@ -57,6 +57,13 @@ test "at the bell, the bank on the screen has only the earlier rounds" {
   expect winner.press("{bell}  \r{bell}").contains("Bank +207\n")
 }
 
+test "the header of a late round has nothing more in it" {
+  var player = Player.new(7)
+  screen = squeezed(player.press("{"n".repeat(30)}  \r".repeat(4)))
+  expect screen.contains("Edith wants to SELL 4 at 18")
+  expect screen.lines()[0] == "WHY ARE THEY SELLING You are flat Round 5 Bank 0"
+}
+
 test "a number key steps through the guesses, even after the bell" {
   var player = Player.new()
   _ = player.press("1223334444" + "n".repeat(30) + "6")
