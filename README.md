@@ -42,6 +42,7 @@ These hold for every call that returns. They're about the game's state and four 
 - The bank keeps each round's profit once, from its results on, and never changes an earlier one. Until the last die turns, the amount that's formatted for the Bank is the total of the earlier rounds, and the header can't reach the dice at all. Drawing it, and the amount from then on, are only tested.
 - The closing score is made of the profit of every round whose bell has rung, once each, and no other. Adding them up and printing them, however you leave, is only tested.
 - An answer records exactly the offer that was waiting, and nothing in the round rewrites it. A pass gains and loses nothing.
+- Each y or n that a screen takes is answered. In no round does a screen undo that answer, an earlier one or a profit in the bank, even by putting back an earlier copy of the whole game.
 - An insider only offers a price that they expect to win on. A forced customer always offers their own side, at a price that's better for you than 21.
 - A round gives out its outcome only once all thirty offers have been answered.
 - A guess steps through the kinds in the same order whoever the customer is, and changes nothing else. Once the dice start to turn, the guesses are fixed and trading can't reopen.
@@ -53,13 +54,14 @@ The compiler also keeps the seed and the deal from the screens, in every round a
 These are still open. The tests below would catch them only on the screens and in the rounds that they play.
 - Code that rightly holds a secret could pass it on some other way. The dealer could hide a motive in a customer's name, or main could draw the seed.
 - Once the reveal has started, a screen has the whole outcome, and could show a die before its turn.
-- The code for the keys could put back an earlier copy of the whole game.
+- A screen could stop listening for a key. It could also undo a key other than y or n in the instant that it's pressed, which comes to the same thing.
+- Between one key and the next, the game is kept by the terminal library, and afterwards by main. Neither is proved to leave it alone. The library does undo a key if the screen panics on it.
 
 Ranges, overflow, and that no screen asks for the outcome before the reveal, are checked at run time.
 
 ## What's only tested
 - That the screen gives nothing away before the reveal. Over three rounds of random keys, from round 1, 4 or 999, each screen has to match that of a game with the same offers, but another seed, other dice and other motives.
-- That the figures on the screen are the right ones. A test player copies the offers off the screen into its own ledger, and checks the header, desk, board, tape, results and replay, with its reasons, against it, over three rounds. "Accepting everything" is checked by playing the deal that way.
+- That the figures on the screen are the right ones. A test player copies the offers off the screen into its own ledger, and checks the header, desk, board, tape, results and replay, with its reasons, against it, over three rounds from round 1, 4 or 999. "Accepting everything" is checked by playing the deal that way.
 - That the game stands still behind the help, the question about quitting, and a terminal that's too small.
 - That each capital does what its small letter does, on every screen.
 - The other keys, the wording, the layout, and the choice of a fresh seed.

@@ -75,6 +75,19 @@ spec fn App.is_freshly_dealt(self) -> Bool {
   @round.book.entries.is_empty() and @guesses.all(guess => guess is none) and identical(self, bare)
 }
 
+// Whether this game has undone no answer, reveal or profit of `earlier`. A round may leave the
+// board only after its bell.
+pub spec fn App.continues(self, earlier: App) -> Bool {
+  answers = earlier.round.book.entries
+  @profits.first_items(earlier.profits.size) == earlier.profits
+    and if @round_number == earlier.round_number {
+      @round.book.entries.first_items(answers.size) == answers
+        and (earlier.phase is :trading or (@phase is not :trading and @guesses == earlier.guesses))
+    } else {
+      @round_number > earlier.round_number and answers.size == 30
+    }
+}
+
 pub fn App.new(seed: Int) -> App {
   claim result.seed.open() == seed and result.round_number == 1 and result.is_freshly_dealt()
 

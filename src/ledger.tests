@@ -226,14 +226,15 @@ fn check_replay(screen: Str, notes: [Note], dealt: Deal) {
 }
 
 // Plays a round for each set of answers, and checks every screen on the way.
-fn check_sitting(seed: Int, rounds: [Answers]) {
-  var player = Player.new(seed), bank = 0
+fn check_sitting(seed: Int, rounds: [Answers], first_round: Int = 1) {
+  var player = Player.new(seed, first_round), bank = 0
   for done, answers in rounds {
-    dealt = Deal.new(seed, done + 1)
+    round_number = first_round + done
+    dealt = Deal.new(seed, round_number)
     var notes = List<Note>(), screen = player.press("")
     for is_accepted in answers {
       offer = read_offer(screen, is_accepted) else panic("there's no offer on {screen}")
-      check_header(screen, held(notes), done + 1, bank)
+      check_header(screen, held(notes), round_number, bank)
       check_trading(screen, notes, offer, dealt)
       notes.push(offer)
       screen = player.press(if is_accepted { "y" } else { "n" })
@@ -241,7 +242,7 @@ fn check_sitting(seed: Int, rounds: [Answers]) {
 
     _ = player.press(" ")
     for turned in 0..6 {
-      check_header(screen, held(notes), done + 1, bank)
+      check_header(screen, held(notes), round_number, bank)
       check_trading(screen, notes, none, dealt)
       check_dice(screen, turned, dealt)
       player.session.advance(450ms)
@@ -249,7 +250,7 @@ fn check_sitting(seed: Int, rounds: [Answers]) {
     }
 
     bank += profit(notes, dealt.dice.sum())
-    header = "SELLING Round {done + 1} Bank {signed(bank)}\n"
+    header = "SELLING Round {round_number} Bank {signed(bank)}\n"
     expect squeezed(screen).contains(header)
     check_results(screen, notes, dealt)
     for step in 0..30 {
@@ -274,4 +275,8 @@ test "every figure agrees with the player's own ledger" (seed: Int) {
 
 test "the figures agree when the player accepts everything, or nothing" {
   check_sitting(each(0..4), [[true; 30], [false; 30], [true; 30]])
+}
+
+test "the figures agree late in a sitting too" {
+  check_sitting(7, [[true; 30], [false; 30], [true; 30]], first_round: each(4, 999))
 }

@@ -29,8 +29,12 @@ const ui_options = ui.Options { uses_mouse: false, uses_alt: false }
 // Takes over the terminal, runs the view until it ends, and then puts the terminal back.
 fn run_on_screen(edit app: App) -> ui.Ending {
   (ending, received) = terminal.full_screen(time_to_stop, screen => with ScreenIo = screen.io() {
-    ui.run(edit app, ui_options, (edit draft, edit provider) => with ui.View = edit provider {
-      view.show(edit draft)
+    ui.run(edit app, ui_options, (edit draft, edit provider) => {
+      // The game goes on from just where the screen left it.
+      claim every view.show(shown) returned _ { identical(draft, shown) }
+      claim draft.continues(old draft)
+
+      with ui.View = edit provider { view.show(edit draft) }
     })
   })
 

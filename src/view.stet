@@ -38,6 +38,15 @@ pub fn show(edit app: App) {
   claim never uses App.answer except [trading]
   claim before App.begin_reveal(_) { last ui.is_pressed(key) returned true and key == :char(' ') }
 
+  // Each y or n that a screen takes is answered, and no screen puts back an earlier copy of the
+  // game. So the board keeps the new answer as well as the old ones.
+  claim after is_pressed(key, _) returned true {
+    if key is :char('y' | 'n') { App.answer(_, key == :char('y')) called }
+  }
+
+  claim every App.answer(answered, _) returned _ { app.continues(answered) }
+  claim app.continues(old app)
+
   // No screen reaches the seed or the deal, however indirectly, except by these. The claims of each
   // say exactly what it lets out.
   claim never uses Hidden.open except [Round.name, Round.visit, App.outcome, App.next_round]

@@ -64,6 +64,13 @@ test "the header of a late round has nothing more in it" {
   expect screen.lines()[0] == "WHY ARE THEY SELLING You are flat Round 5 Bank 0"
 }
 
+test "an answer in a late round stays on the board" {
+  var player = Player.new(7)
+  screen = squeezed(player.press("{"n".repeat(30)}  \r".repeat(4) + "y"))
+  expect screen.contains("You are long 4 ") and screen.contains("Edith - ✓S4@18!!! -4 │")
+  expect screen.contains("Offer 2 of 30") and screen.contains("Greta wants to SELL 3 at 19")
+}
+
 test "a number key steps through the guesses, even after the bell" {
   var player = Player.new()
   _ = player.press("1223334444" + "n".repeat(30) + "6")
