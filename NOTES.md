@@ -22,6 +22,6 @@
 - Guesses can be changed until the dice start to turn. They're scored, but earn nothing.
 - On the results, "Accepting everything" plays the same deal again with every answer yes. "Just the winners among your offers" adds up the gains among the offers that were really made.
 - Before the bell, q asks first if the player has traded. After it, q quits at once. Ctrl-C never asks, and exits with 130.
-- The game waits, even during the reveal, behind the help or the question about quitting, and in a terminal that's too small. There, only q and its question work.
+- The game waits behind the question about quitting. It also waits, even during the reveal, behind the help and in a terminal that's too small. There, only q and its question work.
 - On the tape, a capital is a trade. An offer that was passed, or is still waiting, is a small letter.
 - A fresh seed has at most nine digits, so that it can be passed on.

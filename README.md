@@ -57,7 +57,7 @@ These are still open. The tests below would catch them only on the screens and i
 - A screen could stop listening for a key. It could also undo a key other than y or n in the instant that it's pressed, which comes to the same thing.
 - Between one key and the next, the game is kept by the terminal library, and afterwards by main. Neither is proved to leave it alone. The library does undo a key if the screen panics on it.
 
-Ranges, overflow, and that no screen asks for the outcome before the reveal, are checked at run time.
+Ranges, overflow, and that no screen asks for the outcome before the reveal, are checked at run time. So a screen that asked early would panic, and show nothing of it.
 
 ## What's only tested
 - That the screen gives nothing away before the reveal. Over three rounds of random keys, from round 1, 4 or 999, each screen has to match that of a game with the same offers, but another seed, other dice and other motives.
