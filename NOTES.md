@@ -11,6 +11,10 @@
 8. My closing score is exactly the sum of my profits from every round whose bell has rung, each counted once, however I leave.
 9. Until the last die turns, the Bank on the screen says nothing about this round.
 10. A capital letter does exactly what its small letter does.
+11. An answer is judged only by what was public when I gave it. The dice, who was really who, my guesses and later offers make no difference.
+12. Expected and Luck add up to exactly my profit, in each round and when I leave.
+13. The odds are honest: over many rounds, luck averages about zero for any way of playing that sees only the screen.
+14. No screen shows this round's measures until its last die has turned.
 
 ## Other rules
 - A customer's needs include a mood for each hour: a point more on the price, a lot more, and a side to take when nothing else decides it. Moods are dealt before the round, without regard to the dice.
@@ -20,7 +24,13 @@
 - The sixth customer is an insider in half of all rounds, and forced or a follower in a quarter each. Two insiders may have seen the same die.
 - A round counts once its thirtieth offer is answered, even with no trades. A round that's left before then doesn't count, and nothing is saved between sittings.
 - Guesses can be changed until the dice start to turn. They're scored, but earn nothing.
-- On the results, "Accepting everything" plays the same deal again with every answer yes. "Just the winners among your offers" adds up the gains among the offers that were really made.
+- On the results, "Accepting everything" plays the same deal again with every answer yes.
+- The fair value at an offer is the expected total for someone who knows exactly how rounds are dealt and offers are chosen. They've seen only this round's offers, up to and including this one, and the earlier answers. The insider chance is their chance that this offer's customer is an insider. Both come from exact odds, and are rounded to a tenth and to a whole percent. An exact half goes to the even digit.
+- An offer's worth is what accepting it would gain at its rounded fair value. Accepting a worth of -1.0 or less is a mistake, and so is passing one of +1.0 or more. Its cost is that worth without its sign.
+- Expected is the sum of the worths that were accepted, and Luck is the profit less Expected.
+- The results give Expected, Luck, and the number and cost of the mistakes. Each step of the replay gives the fair value, the insider chance, the worth and any mistake's cost, and its board puts a ✗ after each mistake so far. Amounts have one decimal, and worth, Expected and Luck have a sign unless they're 0.0.
+- On the results, or at a step that isn't a mistake, m opens the replay at the costliest mistake. At a mistake it goes to the next costliest, and from the last back to the first. Equal costs go in the order of their offers. With no mistakes, and on other screens, m does nothing and isn't listed.
+- If any round counts, a second closing line adds up Expected, Luck and the mistakes of the rounds that do.
 - Before the bell, q asks first if the player has traded. After it, q quits at once. Ctrl-C never asks, and exits with 130.
 - The game waits behind the question about quitting. It also waits, even during the reveal, behind the help and in a terminal that's too small. There, only q and its question work.
 - On the tape, a capital is a trade. An offer that was passed, or is still waiting, is a small letter.
