@@ -38,13 +38,18 @@ pub type Reason =
 pub fn reason_for(motive: Motive, seat: Seat, glimpse: Glimpse, record: [Entry]) -> Reason {
   own = record.filter(entry => entry.seat == seat)
   match motive {
-    :insider(_) => :knows(lean_of(glimpse), own.count(entry => entry.is_accepted))
+    :insider(_) => insider_reason(lean_of(glimpse), own)
     :forced(need) => :must(need, passes_in_a_row(own))
     :follower => {
       others = record.filter(entry => entry.seat != seat)
       :follows(others.last_items(crowd_size).sum(entry => entry.offer.side.sign * entry.offer.lots))
     }
   }
+}
+
+// `own` is the insider's part of the record.
+pub fn insider_reason(lean: Lean, own: [Entry]) -> Reason {
+  :knows(lean, own.count(entry => entry.is_accepted))
 }
 
 fn passes_in_a_row(own: [Entry]) -> Size {
