@@ -71,7 +71,7 @@ Ranges, overflow, and that no screen asks for the outcome before the reveal, are
 - That skill pays, as below.
 
 ## How much skill pays
-Robots play the same 5,000 rounds.
+Robots play the same 5,000 rounds. The fractions of their averages are dropped.
 
 | The robot | Profit a round |
 |-|-:|
@@ -82,8 +82,9 @@ Robots play the same 5,000 rounds.
 | Estimates the total from all the prices so far, whoever offered them | +60 |
 | Estimates it from the sizes of all the offers, whoever made them | +67 |
 | Reads the tells, and trusts the likely insiders | +72 |
+| Accepts exactly the offers of positive worth, by the exact odds | +81 |
 
-So reading the customers pays best, but most of its profit can be had without. It earns about 28 a round more than keeping near flat, and only 5 more than the best rule that was tried which doesn't tell them apart. There may be better rules of either sort.
+So reading the customers pays best, but most of its profit can be had without. Going by the tells earns about 28 a round more than keeping near flat, and only 5 more than the best rule that was tried which doesn't tell them apart. The exact odds add about 9 more. There may be better rules of either sort.
 
 ## The code
 | In src/ | What it has |
