@@ -11,8 +11,8 @@ limits src/main.stet
   only src/app may use src/round.stet except src/round.Round.name, src/round.Round.visit
   only src/deal may use random
 
-  // The closing score has this round's profit from the bell on, before any die has turned.
-  only src/main may use src/app.App.closing_profits
+  // The closing score has this round's figures from the bell on, before any die has turned.
+  only src/main may use src/app.App.closing_scores
 
   // A panel mustn't play a copy of the game. The claims of view.show cover the module that's left.
-  only src/view may use src/app.stet except src/app.App.new, src/app.App.closing_profits
+  only src/view may use src/app.stet except src/app.App.new, src/app.App.closing_scores

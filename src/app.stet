@@ -6,6 +6,7 @@ import ./dice { dice_count }
 import ./hidden { Hidden, hide }
 import ./outcome { Outcome }
 import ./round { Round }
+import ./verdict { Score, Verdict, judge }
 
 // `trading` goes on past the bell, until the player asks for the dice. They then turn one by one.
 pub type Phase = trading | revealing(turned: Size) | results | replay(Step)
@@ -24,8 +25,10 @@ pub type App {
   pub readonly round: Round,
   pub readonly phase: Phase = :trading,
   pub readonly guesses: Guesses = [none; seat_count],
-  // The profit of each round whose dice have all been turned.
-  pub readonly profits: List<Int> = [],
+  // This round's verdicts, once its dice have all been turned.
+  pub readonly verdicts: List<Verdict> = [],
+  // The score of each round whose dice have all been turned.
+  pub readonly scores: List<Score> = [],
 }
   claim @phase is :trading or @round.book.entries.size == deal.visit_count
 
@@ -51,13 +54,20 @@ pub type App {
       or (@phase is not :trading and @guesses == old @guesses)
   }
 
-  // The bank has each round's profit once, from its results on, and never changes an earlier one.
+  // There are no verdicts until the last die turns. They then come from the public record alone.
   claim if @phase is :results | :replay(_) {
-    @profits.size == @round_number and @profits.last() == @round.outcome()?.profit()
+    @verdicts == judge(@round.book.entries)
   } else {
-    @profits.size == @round_number - 1
+    @verdicts.is_empty()
   }
-  claim every pub method { @profits.first_items(old @profits.size) == old @profits }
+
+  // The bank has each round's score once, from its results on, and never changes an earlier one.
+  claim if @phase is :results | :replay(_) {
+    @scores.size == @round_number and @scores.last() == score_of(@round)
+  } else {
+    @scores.size == @round_number - 1
+  }
+  claim every pub method { @scores.first_items(old @scores.size) == old @scores }
 
   // How the player does has no effect on later deals.
   claim every pub method { @seed == old @seed }
@@ -69,17 +79,17 @@ spec fn App.is_freshly_dealt(self) -> Bool {
     seed: @seed,
     round_number: @round_number,
     round: @round,
-    profits: @profits,
+    scores: @scores,
   }
 
   @round.book.entries.is_empty() and @guesses.all(guess => guess is none) and identical(self, bare)
 }
 
-// Whether this game has undone no answer, reveal or profit of `earlier`. A round may leave the
+// Whether this game has undone no answer, reveal or score of `earlier`. A round may leave the
 // board only after its bell.
 pub spec fn App.continues(self, earlier: App) -> Bool {
   answers = earlier.round.book.entries
-  @profits.first_items(earlier.profits.size) == earlier.profits
+  @scores.first_items(earlier.scores.size) == earlier.scores
     and if @round_number == earlier.round_number {
       @round.book.entries.first_items(answers.size) == answers
         and (earlier.phase is :trading or (@phase is not :trading and @guesses == earlier.guesses))
@@ -132,22 +142,31 @@ pub fn App.outcome(self) -> Outcome {
   @round.outcome() else panic("trading only ends after the bell")
 }
 
-// The profit of each round that counts if the player leaves now.
-pub fn App.closing_profits(self) -> List<Int> {
+// Returns none until the bell.
+fn score_of(round: Round) -> Score? {
+  claim (result is not none) == (round.book.entries.size == 30)
+  claim result?.profit == round.outcome()?.profit()
+
+  outcome = try round.outcome()
+  Score.new(outcome.profit(), judge(round.book.entries))
+}
+
+// The score of each round that counts if the player leaves now.
+pub fn App.closing_scores(self) -> List<Score> {
   spec earlier_rounds = @round_number - 1
 
   // Every round whose bell has rung counts once, whatever is on the screen, and no other does.
-  claim result.first_items(earlier_rounds) == @profits.first_items(earlier_rounds)
+  claim result.first_items(earlier_rounds) == @scores.first_items(earlier_rounds)
   claim if @round.book.entries.size == 30 {
-    result.size == earlier_rounds + 1 and result.last() == @round.outcome()?.profit()
+    result.size == earlier_rounds + 1 and result.last() == score_of(@round)
   } else {
     result.size == earlier_rounds
   }
 
-  if @phase is :trading | :revealing(_) and @round.outcome() is some(unbanked) {
-    @profits + [unbanked.profit()]
+  if @phase is :trading | :revealing(_) and score_of(@round) is some(unbanked) {
+    @scores + [unbanked]
   } else {
-    @profits
+    @scores
   }
 }
 
@@ -171,7 +190,9 @@ pub fn App.turn_die(edit self) {
 
 pub fn App.finish_reveal(edit self) {
   if @phase is not :revealing(_) { return }
-  @profits.push(@outcome().profit())
+  profit = @outcome().profit()
+  @verdicts = judge(@round.book.entries)
+  @scores.push(Score.new(profit, @verdicts))
   @phase = :results
 }
 
@@ -191,6 +212,7 @@ pub fn App.next_round(edit self) {
   if @phase is not :results { return }
   @phase = :trading
   @guesses = [none; seat_count]
+  @verdicts = []
   @round_number += 1
   @round = Round.new(Deal.new(@seed.open(), @round_number))
 }

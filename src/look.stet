@@ -4,6 +4,8 @@ import extra/tui { Run, Style }
 import ./book { Offer, Side }
 import ./customer { Kind }
 import ./dice { Lean, par }
+import ./odds { Tenths }
+import ./verdict { Score }
 
 pub const faint = Style { dim: true }
 pub const strong = Style { bold: true }
@@ -26,6 +28,18 @@ pub fn bold(text: Str) -> Run { Run { text, style: strong } }
 
 pub fn signed(number: Int) -> Text {
   if number > 0 { "+{number}" } else { "{number}" }
+}
+
+pub fn signed_tenths(amount: Tenths) -> Text {
+  if amount > 0.0 { "+{amount}" } else { "{amount}" }
+}
+
+pub fn mistakes_text(score: Score) -> Text {
+  match score.mistakes {
+    0 => "No mistakes"
+    1 => "1 mistake cost {score.cost}"
+    else => "{score.mistakes} mistakes cost {score.cost}"
+  }
 }
 
 pub fn money(amount: Int, width: Size = 0) -> Run {
@@ -61,3 +75,8 @@ pub fn box(title: Str, width: ui.Length = :fill, height: ui.Length = :fill, chil
 
 // The desk opens at 11:00, and a customer comes every ten minutes.
 pub fn time_of_visit(visit: Size) -> Text { "{11 + visit / 6}:{visit % 6}0" }
+
+expect [signed_tenths(0.1), signed_tenths(0.0), signed_tenths(-0.8)] == ["+0.1", "0.0", "-0.8"]
+
+expect mistakes_text(Score { profit: 0, expected: 0.0, mistakes: 1, cost: 1.5 })
+  == "1 mistake cost 1.5"

@@ -7,7 +7,8 @@ import screen_io { ScreenIo }
 import terminal
 import extra/term_ui as ui
 import ./app { App }
-import ./look { signed }
+import ./look { mistakes_text, signed, signed_tenths }
+import ./verdict { Score, add_up }
 import ./view
 
 // Why Are They Selling: accept or pass on offers to trade the total of six hidden dice.
@@ -43,6 +44,16 @@ fn run_on_screen(edit app: App) -> ui.Ending {
   ending
 }
 
+fn print_closing_lines(scores: [Score], seed: Int) {
+  score = add_up(scores)
+  rounds = scores.size.with_noun("round", "rounds")
+  Console.print("{signed(score.profit)} after {rounds}. For the same deals: --seed {seed}")
+  if scores.is_empty() { return }
+
+  (expected, luck) = (signed_tenths(score.expected), signed_tenths(score.luck()))
+  Console.print("Expected {expected}, luck {luck}. {mistakes_text(score)}.")
+}
+
 fn main() -> u8 {
   options = cli.read<Options>("why-selling") catch e { return cli.report(e) }
   seed = options.seed else Random.below(fresh_seeds)
@@ -51,9 +62,7 @@ fn main() -> u8 {
     return io.report(1, "why-selling: can't use the terminal: {e}")
   }
 
-  profits = app.closing_profits()
-  rounds = profits.size.with_noun("round", "rounds")
-  Console.print("{signed(profits.sum())} after {rounds}. For the same deals: --seed {seed}")
+  print_closing_lines(app.closing_scores(), seed)
 
   match ending {
     :quit => 0

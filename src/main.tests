@@ -5,6 +5,8 @@ import system { FakeEnv, FakeLog, FakeStdin, FakeStdout }
 import unix { FakeTerminal }
 import ./deal { Deal }
 import ./helpers { keys_for, played }
+import ./odds { odds_at }
+import ./round { Round }
 
 with Env = FakeEnv.new(),
   Log = FakeLog.new(),
@@ -14,10 +16,46 @@ with Env = FakeEnv.new(),
   Terminal = FakeTerminal.new()
 
 // What was printed after the game left the alternate screen.
-fn closing_line() -> Text {
+fn closing_lines() -> Text {
   output = Stdout.out.utf8_lossy()
   output.split_text("\x1b[?1049l").last() else panic("a split has at least one part")
 }
+
+// The second closing line, if each round gets these keys. Only the odds are the game's own.
+fn luck_line(seed: Int, rounds: Int, keys: Str) -> Text {
+  if rounds == 0 { return "" }
+
+  var profit = 0, expected = 0, costs = List<Int>()  // All are in tenths.
+  for number in 1..=rounds {
+    dealt = Deal.new(seed, number)
+    var current = Round.new(dealt)
+    for key in keys.chars {
+      visit = current.visit() else panic("there's an offer for each key")
+      fair_value = odds_at(current.book.entries, visit.seat, visit.offer).fair_value
+      bought = if visit.offer.side is :sell { visit.offer.lots } else { -visit.offer.lots }
+      worth = bought * (fair_value.units - 10 * visit.offer.price)
+      if key == 'y' {
+        expected += worth
+        profit += 10 * bought * (dealt.dice.sum() - visit.offer.price)
+      }
+
+      if (key == 'y' and worth <= -10) or (key == 'n' and worth >= 10) { costs.push(worth.abs()) }
+      current.answer(key == 'y')
+    }
+  }
+
+  amounts =
+    [expected, profit - expected].map(it => if it > 0 { "+{tenths(it)}" } else { tenths(it) })
+  mistakes = match costs.size {
+    0 => "No mistakes"
+    1 => "1 mistake cost {tenths(costs[0])}"
+    else => "{costs.size} mistakes cost {tenths(costs.sum())}"
+  }
+
+  "Expected {amounts[0]}, luck {amounts[1]}. {mistakes}.\n"
+}
+
+fn tenths(count: Int) -> Text { (F64(count) / 10.0).to_fixed(1) }
 
 test "q quits, and the terminal is put back" {
   // If the q were lost, the program would rightly keep running.
@@ -49,10 +87,12 @@ test "it says so if there's no terminal" {
 test "a seed gives the same round each time, and the score is printed at the end" {
   run_as_written()
   Env.arguments = ["--seed", "7"]
-  Stdin.after(1s, " ynynnynnyynnynnnynynnnyynnynyn ")
+  keys = "ynynnynnyynnynnnynynnnyynnynyn"
+  Stdin.after(1s, " {keys} ")
   Stdin.after(10s, "q")
   expect main() == 0
-  expect Stdout.out.ends_with("+98 after 1 round. For the same deals: --seed 7\n")
+  expect closing_lines()
+    == "+98 after 1 round. For the same deals: --seed 7\n" + luck_line(7, 1, keys)
 }
 
 test "the score at the end adds up the finished rounds, and leaves out one that was abandoned" {
@@ -61,7 +101,9 @@ test "the score at the end adds up the finished rounds, and leaves out one that 
   Stdin.after(1s, " " + "{"y".repeat(30)}  \r".repeat(2) + "yyyqq")
   expect main() == 0
   bank = [1, 2].sum(number => played(Deal.new(7, number), [true; 30]).profit())
-  expect Stdout.out.ends_with("{signed(bank)} after 2 rounds. For the same deals: --seed 7\n")
+  expect closing_lines()
+    == "{signed(bank)} after 2 rounds. For the same deals: --seed 7\n"
+      + luck_line(7, 2, "y".repeat(30))
 }
 
 fn narrow_after(time: Duration) {
@@ -75,7 +117,9 @@ test "a loss still counts if the player sees it coming and quits" {
   Stdin.after(1s, " {"y".repeat(30)} ")
   Stdin.after(3500ms, each("q", "qq"))  // Five dice have turned.
   expect main() == 0 and not Stdout.out.contains("Results")
-  expect closing_line() == "-57 after 1 round. For the same deals: --seed 2\n"
+  expect closing_lines()
+    == "-57 after 1 round. For the same deals: --seed 2\n"
+      + "Expected +14.5, luck -71.5. 16 mistakes cost 92.0.\n"
 }
 
 test "from the bell on, one q quits, and the round counts once" {
@@ -86,7 +130,9 @@ test "from the bell on, one q quits, and the round counts once" {
   if is_narrow { narrow_after(2s) }
   Stdin.after(3s, "q")
   expect main() == 0 and Stdout.out.contains("terminal") == is_narrow
-  expect closing_line() == "-57 after 1 round. For the same deals: --seed 2\n"
+  expect closing_lines()
+    == "-57 after 1 round. For the same deals: --seed 2\n"
+      + "Expected +14.5, luck -71.5. 16 mistakes cost 92.0.\n"
 }
 
 test "Ctrl-C or SIGTERM at the second bell counts both rounds" {
@@ -96,7 +142,9 @@ test "Ctrl-C or SIGTERM at the second bell counts both rounds" {
   Stdin.after(1s, " {"y".repeat(30)}  \r{"y".repeat(30)}" + if is_signal { "" } else { "\x03" })
   if is_signal { Signals.after(2s, :term) }
   expect main() == 130 and (Signals.exit_signal == :term) == is_signal
-  expect closing_line() == "-8 after 2 rounds. For the same deals: --seed 6\n"
+  expect closing_lines()
+    == "-8 after 2 rounds. For the same deals: --seed 6\n"
+      + "Expected -11.2, luck +3.2. 39 mistakes cost 305.5.\n"
 }
 
 test "a round that's left one offer before the bell doesn't count" {
@@ -104,16 +152,38 @@ test "a round that's left one offer before the bell doesn't count" {
   Env.arguments = ["--seed", "6"]
   Stdin.after(1s, " {"y".repeat(30)}  \r{"y".repeat(29)}QYNQ")
   expect main() == 0
-  expect closing_line() == "+207 after 1 round. For the same deals: --seed 6\n"
+  expect closing_lines()
+    == "+207 after 1 round. For the same deals: --seed 6\n"
+      + "Expected +134.1, luck +72.9. 14 mistakes cost 159.2.\n"
 }
 
 test "a round with no trades counts from its thirtieth answer" {
   run_as_written()
   Env.arguments = ["--seed", "2"]
-  (passes, rounds) = each((30, "1 round"), (29, "0 rounds"))
+  (passes, rounds, second_line) =
+    each((30, "1 round", "Expected 0.0, luck 0.0. 13 mistakes cost 224.0.\n"), (29, "0 rounds", ""))
   Stdin.after(1s, " {"N".repeat(passes)}q")
   expect main() == 0
-  expect closing_line() == "0 after {rounds}. For the same deals: --seed 2\n"
+  expect closing_lines() == "0 after {rounds}. For the same deals: --seed 2\n{second_line}"
+}
+
+test "a loss with no mistakes is put down to luck" {
+  run_as_written()
+  Env.arguments = ["--seed", "32"]
+  Stdin.after(1s, " nnyyyynnnynyynynnyyynnynnynynn  mq")
+  expect main() == 0
+  expect closing_lines()
+    == "-29 after 1 round. For the same deals: --seed 32\n"
+      + "Expected +149.4, luck -178.4. No mistakes.\n"
+}
+
+test "a hundred rounds add up" {
+  set_time_limit(120s)  // It draws thousands of frames.
+  run_as_written()
+  Env.arguments = ["--seed", "7"]
+  keys = "yn".repeat(15)
+  Stdin.after(1s, " " + "{keys}  \r".repeat(100) + "q")
+  expect main() == 0 and closing_lines().ends_with("--seed 7\n" + luck_line(7, 100, keys))
 }
 
 // Where a player may be in a round, and the keys that follow their answers to get there.
@@ -161,16 +231,20 @@ test "however the player leaves, the score is that of every round whose bell has
   bells = earlier_rounds + place.answered / 30
   score = List.filled_by(bells, done => played(Deal.new(seed, done + 1), answers).profit()).sum()
   rounds = bells.with_noun("round", "rounds")
-  expect closing_line() == "{signed(score)} after {rounds}. For the same deals: --seed {seed}\n"
+  expect closing_lines()
+    == "{signed(score)} after {rounds}. For the same deals: --seed {seed}\n"
+      + luck_line(seed, bells, keys_for(answers))
 }
 
 // Plays one round, accepting everything, and returns the seed that's printed at the end.
 fn seed_of_a_sitting() -> Int {
   Stdin.after(1s, " {"y".repeat(30)}  q")
   expect main() == 0
-  seed = Stdout.out.words().last()?.to_int() else panic("no seed was printed")
+  seed = closing_lines().lines()[0].words().last()?.to_int() else panic("no seed was printed")
   profit = played(Deal.new(seed, 1), [true; 30]).profit()
-  expect Stdout.out.ends_with("{signed(profit)} after 1 round. For the same deals: --seed {seed}\n")
+  expect closing_lines()
+    == "{signed(profit)} after 1 round. For the same deals: --seed {seed}\n"
+      + luck_line(seed, 1, "y".repeat(30))
   seed
 }
 

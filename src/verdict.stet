@@ -79,4 +79,18 @@ pub fn Score.luck(self) -> Tenths {
   in_tenths(@profit) - @expected
 }
 
+pub fn add_up(scores: [Score]) -> Score {
+  claim result.profit == scores.sum(it => it.profit)
+  claim result.expected == scores.sum(it => it.expected)
+  claim result.mistakes == scores.sum(it => it.mistakes)
+  claim result.cost == scores.sum(it => it.cost)
+
+  Score {
+    profit: scores.sum(it => it.profit),
+    expected: scores.sum(it => it.expected),
+    mistakes: scores.sum(it => it.mistakes),
+    cost: scores.sum(it => it.cost),
+  }
+}
+
 fn in_tenths(points: Int) -> Tenths { Tenths.units(10 * points) }

@@ -11,6 +11,7 @@ import ./dice_view
 import ./help_view
 import ./hidden { Hidden }
 import ./look { bold, dim, line, money, plain }
+import ./odds
 import ./replay_view
 import ./results_view
 import ./round { Round }
@@ -50,6 +51,9 @@ pub fn show(edit app: App) {
   // No screen reaches the seed or the deal, however indirectly, except by these. The claims of each
   // say exactly what it lets out.
   claim never uses Hidden.open except [Round.name, Round.visit, App.outcome, App.next_round]
+
+  // No screen works out the odds for itself. It gets them only by turning the last die.
+  claim never uses odds.odds_at except [App.finish_reveal]
 
   // No screen has a key that stops working with Caps Lock on. A dialog's own keys just scroll it.
   claim never uses ui.is_pressed except [is_pressed, ui.dialog]
@@ -141,7 +145,7 @@ fn header(app: App) {
   // Until the last die turns, the Bank is that of the earlier rounds alone.
   claim before money(amount) {
     if app.phase is :trading | :revealing(_) {
-      amount == app.profits.first_items(app.round_number - 1).sum()
+      amount == app.scores.first_items(app.round_number - 1).sum(score => score.profit)
     }
   }
 
@@ -161,7 +165,7 @@ fn header(app: App) {
     ui.spacer()
     if app.phase is :trading | :revealing(_) { line([dim("You are "), bold(holding)]) }
     line([dim("Round "), plain("{app.round_number}")])
-    line([dim("Bank "), money(app.profits.sum())])
+    line([dim("Bank "), money(app.scores.sum(score => score.profit))])
   })
 }
 

@@ -46,7 +46,7 @@ test "the next round has a new deal, and the bank counts each round once" {
   var player = Player.new()
   expect player.press("y".repeat(30) + "     \r").contains("Round 2")
   _ = player.press("y".repeat(30) + "     ")
-  expect player.app.profits
+  expect player.app.scores.map(score => score.profit)
     == [1, 2].map(number => played(Deal.new(7, number), [true; 30]).profit())
 }
 
