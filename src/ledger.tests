@@ -1,9 +1,12 @@
 // A player copies each offer off the screen into a ledger, and checks the game's figures against
-// it. The ledger mustn't call the game's sums or formatting, or it would share their mistakes.
+// it. The ledger mustn't call the game's sums or formatting, or it would share their mistakes. It
+// takes only the odds from the game, since src/odds.tests has a model of those.
 import random
+import ./book { Entry, Offer }
 import ./customer { Kind, Motive }
 import ./deal { Deal }
 import ./helpers { Answers, Player, played, squeezed }
+import ./odds { Odds, odds_at }
 
 // `bought` is from the player's side, and is negative for a sale.
 type Note { name: Text, bought: Int, price: Int, is_accepted: Bool }
@@ -38,6 +41,37 @@ fn of_kind(notes: [Note], kind: Kind, dealt: Deal) -> List<Note> {
 fn signed(number: Int) -> Text {
   if number > 0 { "+{number}" } else { "{number}" }
 }
+
+// What could be known at the last of these notes.
+fn latest_odds(notes: [Note], dealt: Deal) -> Odds {
+  record = notes.map(note => Entry {
+    seat: dealt.customers.find_where(it => it.name == note.name) else panic("they have a seat"),
+    offer: Offer {
+      side: if note.bought > 0 { :sell } else { :buy },
+      lots: note.bought.abs(),
+      price: note.price,
+    },
+    is_accepted: note.is_accepted,
+  })
+
+  latest = record[record.size - 1]
+  odds_at(record[..record.size - 1], latest.seat, latest.offer)
+}
+
+// The worth and the cost are in tenths. Only a mistake has a cost.
+type Judgment { odds: Odds, worth: Int, cost: Int? }
+
+fn judgments(notes: [Note], dealt: Deal) -> List<Judgment> {
+  List.filled_by(notes.size, at => {
+    (note, odds) = (notes[at], latest_odds(notes[..at + 1], dealt))
+    worth = note.bought * (odds.fair_value.units - 10 * note.price)
+    is_mistake = if note.is_accepted { worth <= -10 } else { worth >= 10 }
+    Judgment { odds, worth, cost: if is_mistake { worth.abs() } else { none } }
+  })
+}
+
+fn tenths(count: Int) -> Text { "{count.abs() / 10}.{count.abs() % 10}" }
+fn signed_tenths(count: Int) -> Text { ["-", "", "+"][count.sign() + 1] + tenths(count) }
 
 fn payoffs(notes: [Note]) -> Text {
   [13, 17, 21, 25, 29].map(total => signed(profit(notes, total))).join(" ")
@@ -136,13 +170,11 @@ fn check_results(screen: Str, notes: [Note], dealt: Deal) {
     expect shown.contains("│ {kind.name} {count} {signed(profit(theirs, total))} │")
   }
 
-  winners = notes.map(note => note.gain(total)).filter(gain => gain > 0)
   expect shown.contains("│ Your profit {signed(profit(notes, total))} │")
-  expect shown.contains("│ Just the winners among your offers {signed(winners.sum())} │")
 
   // The ledger has no offers for this. It checks the figure in a round where it does accept them
   // all.
-  expect shown.contains("│ Accepting everything {signed(played(dealt, [true; 30]).profit())} │")
+  expect shown.contains(" Accepting everything {signed(played(dealt, [true; 30]).profit())}\n")
 
   for seat, person in dealt.customers {
     own = trades(notes.filter(note => note.name == person.name))
@@ -161,6 +193,21 @@ fn check_results(screen: Str, notes: [Note], dealt: Deal) {
   expect shown.contains("true total {total} ")
   check_dice(screen, 6, dealt)
   check_tape(screen, notes)
+}
+
+fn check_score(screen: Str, notes: [Note], judged: [Judgment], total: Int) {
+  expected =
+    List.filled_by(30, at => if notes[at].is_accepted { judged[at].worth } else { 0 }).sum()
+  luck = 10 * profit(notes, total) - expected
+  costs = judged.filter_map(it => it.cost)
+  shown = squeezed(screen)
+  expect shown.contains("│ Expected {signed_tenths(expected)} Luck {signed_tenths(luck)} │")
+  if costs.is_empty() {
+    expect shown.contains("│ No mistakes │")
+  } else {
+    mistakes = costs.size.with_noun("mistake", "mistakes")
+    expect shown.contains("│ {mistakes} cost {tenths(costs.sum())} │")
+  }
 }
 
 // The replay's reason for an offer is in rows 6 to 9 and columns 2 to 42.
@@ -253,6 +300,8 @@ fn check_sitting(seed: Int, rounds: [Answers], first_round: Int = 1) {
     header = "SELLING Round {round_number} Bank {signed(bank)}\n"
     expect squeezed(screen).contains(header)
     check_results(screen, notes, dealt)
+    judged = judgments(notes, dealt)
+    check_score(screen, notes, judged, dealt.dice.sum())
     for step in 0..30 {
       screen = player.press(if step == 0 { "r" } else { "\x1b[C" })
       expect squeezed(screen).contains(header)

@@ -43,8 +43,15 @@ pub fn mistakes_text(score: Score) -> Text {
 }
 
 pub fn money(amount: Int, width: Size = 0) -> Run {
-  color: tui.Color = if amount > 0 { :green } else if amount < 0 { :red } else { :usual }
-  Run { text: signed(amount).pad_start(width), style: Style { color } }
+  Run { text: signed(amount).pad_start(width), style: gain_style(amount) }
+}
+
+pub fn money_in_tenths(amount: Tenths) -> Run {
+  Run { text: signed_tenths(amount), style: gain_style(amount.units) }
+}
+
+fn gain_style(gain: Int) -> Style {
+  Style { color: if gain > 0 { :green } else if gain < 0 { :red } else { :usual } }
 }
 
 pub fn kind_label(kind: Kind, width: Size = 8) -> Run {

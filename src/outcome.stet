@@ -73,21 +73,6 @@ pub fn Outcome.profit_from_accepting_all(self) -> Int {
   other.profit(@total())
 }
 
-pub fn Outcome.profit_with_hindsight(self) -> Int {
-  claim result == @book.entries.sum(entry => {
-    gain = true_gain(entry.offer, @total())
-    if gain > 0 { gain } else { 0 }
-  })
-
-  // Nobody beats it, and a player who got every answer right is never told that they missed some.
-  claim result >= @profit()
-  claim if @book.entries.all(entry => entry.is_accepted == (true_gain(entry.offer, @total()) > 0)) {
-    result == @profit()
-  }
-
-  @book.entries.sum(entry => max(entry.offer.gain(@total()), 0))
-}
-
 pub proof fn earnings_add_up(outcome: Outcome) {
   spec visits = outcome.book.entries.size
 

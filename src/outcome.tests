@@ -12,13 +12,9 @@ test "the first hour's trades, worked out by hand" {
   expect outcome.total() == 16 and outcome.profit() == 17
 }
 
-test "what each customer paid adds up, and hindsight does no worse" (
-  dealt: Deal,
-  answers: Answers,
-) {
+test "what each customer paid adds up" (dealt: Deal, answers: Answers) {
   outcome = played(dealt, answers)
   expect List.filled_by(6, seat => outcome.earned_from_seat(seat, 30)).sum() == outcome.profit()
-  expect outcome.profit() <= outcome.profit_with_hindsight()
 }
 
 test "accepting everything earns what the results say it would" (dealt: Deal, answers: Answers) {

@@ -8,10 +8,14 @@ import ./customer { Kind }
 import ./deal { visit_count }
 import ./dice { lean_of }
 import ./dice_view { die_names }
-import ./look { bold, box, dim, estimate, guess_label, kind_label, line, money, plain }
+import ./look {
+  bold, box, dim, estimate, guess_label, kind_label, line, mistakes_text, money, money_in_tenths,
+  plain,
+}
 import ./outcome { Outcome }
+import ./verdict { Score }
 
-pub fn summary(outcome: Outcome) {
+pub fn summary(outcome: Outcome, score: Score) {
   box("Results", () => {
     for kind in Kind.all {
       trades = outcome.book.entries.count(
@@ -23,8 +27,9 @@ pub fn summary(outcome: Outcome) {
 
     line([bold("Your profit".pad_end(34)), money(outcome.profit(), 7)])
     ui.separator()
-    line([dim("Accepting everything".pad_end(34)), money(outcome.profit_from_accepting_all(), 7)])
-    line([dim("Just the winners among your offers"), money(outcome.profit_with_hindsight(), 7)])
+    (expected, luck) = (money_in_tenths(score.expected), money_in_tenths(score.luck()))
+    line([plain("Expected "), expected, plain("   Luck "), luck])
+    ui.label(mistakes_text(score))
   })
 }
 
@@ -40,7 +45,11 @@ pub fn who_knew_what(outcome: Outcome, guesses: Guesses) {
       trades = outcome.book.entries.count(entry => entry.is_accepted and entry.seat == seat)
 
       var runs: List<Run> = [plain("{seat + 1} {person.name}".pad_end(8))]
-      runs.extend([guess_label(guesses[seat]), verdict(guesses[seat], kind), kind_label(kind, 10)])
+      runs.extend([
+        guess_label(guesses[seat]),
+        guess_mark(guesses[seat], kind),
+        kind_label(kind, 10),
+      ])
       runs.extend(seen)
       runs.push(plain("  {motive_text(outcome, seat).pad_end(17)}{"{trades}".pad_start(6)}"))
       runs.push(money(outcome.earned_from_seat(seat, visit_count), 8))
@@ -49,10 +58,14 @@ pub fn who_knew_what(outcome: Outcome, guesses: Guesses) {
   })
 
   right = List.filled_by(seat_count, seat => guesses[seat] == outcome.kind_at(seat)).count(it => it)
-  line([dim("  You read {right} of {seat_count} customers right.")])
+  ui.row(padding: (2, 0), () => {
+    line([dim("You read {right} of {seat_count} customers right.")])
+    ui.spacer()
+    line([dim("Accepting everything "), money(outcome.profit_from_accepting_all())])
+  })
 }
 
-fn verdict(guess: Kind?, kind: Kind) -> Run {
+fn guess_mark(guess: Kind?, kind: Kind) -> Run {
   plain(if guess is none { "    " } else if guess == kind { " ✓  " } else { " ✗  " })
 }
 

@@ -225,7 +225,7 @@ fn results(edit app: App) {
   every_die = glimpse_of(outcome.deal.dice, [true; dice_count])
   side_by_side(
     every_die,
-    () => results_view.summary(outcome),
+    () => results_view.summary(outcome, app.scores[app.round_number - 1]),
     () => tape_view.show(app.round, outcome.book.entries, none, outcome.total()),
   )
   results_view.who_knew_what(outcome, app.guesses)

@@ -2,6 +2,8 @@
 import ./deal { Deal }
 import ./helpers { Answers, Player, keys_for, played, squeezed }
 
+const flawless_in_seed_32: Text = "nnyyyynnnynyynynnyyynnynnynynn"
+
 test "y accepts, n passes, and the profit goes in the bank" (seed: Int, answers: Answers) {
   var player = Player.new(seed)
   screen = player.press(keys_for(answers) + "  ")
@@ -55,6 +57,40 @@ test "at the bell, the bank on the screen has only the earlier rounds" {
   var loser = Player.new(2), winner = Player.new(6)
   expect loser.press(bell).contains("Bank 0\n")
   expect winner.press("{bell}  \r{bell}").contains("Bank +207\n")
+}
+
+test "the results say how much was luck, and what the mistakes cost" {
+  (seed, keys, profit, split, mistakes) = each(
+    (2, "y".repeat(30), "-57", "Expected +14.5 Luck -71.5", "16 mistakes cost 92.0"),
+    (2, "n".repeat(30), "0", "Expected 0.0 Luck 0.0", "13 mistakes cost 224.0"),
+    (191, "y".repeat(30), "+320", "Expected -64.9 Luck +384.9", "20 mistakes cost 72.8"),
+    (32, flawless_in_seed_32, "-29", "Expected +149.4 Luck -178.4", "No mistakes"),
+    (7, "y".repeat(30), "+137", "Expected +60.6 Luck +76.4", "4 mistakes cost 6.8"),
+  )
+
+  var player = Player.new(seed)
+  shown = squeezed(player.press("{each("", "122333")}{keys}  "))  // Guesses make no difference.
+  expect shown.contains("│ Your profit {profit} │") and shown.contains("│ {split} │")
+  expect shown.contains("│ {mistakes} │") and not shown.contains("winners")
+}
+
+test "no measure shows until the last die has turned" {
+  var player = Player.new(6), screens = List<Text>()
+  screens.push(player.press(each("", "{"y".repeat(30)}  \r")))
+  for key in "{"y".repeat(30)} ".chars { screens.push(player.press("{key}")) }
+  for _ in 0..5 {
+    player.session.advance(time_per_die)
+    screens.push(player.press(""))
+  }
+
+  for word in ["expected", "luck", "mistake", "fair value", "chance", "✗"] {
+    expect not screens.any(screen => screen.lower_ascii().contains(word))
+  }
+
+  // Nothing else on these screens has a decimal.
+  for digit in 0..=9 {
+    expect not screens.any(screen => screen.contains(".{digit}"))
+  }
 }
 
 test "the header of a late round has nothing more in it" {
