@@ -4,16 +4,20 @@ import ./app { Guesses }
 import ./book { Entry, Seat, seat_count }
 import ./deal { Step, hour_count }
 import ./look {
-  box, dim, eagerness_marks, guess_label, kind_label, line, money, plain, side_style, signed,
-  time_of_visit,
+  box, dim, eagerness_marks, guess_label, kind_label, line, mistake_mark, money, plain, side_style,
+  signed, time_of_visit,
 }
 import ./outcome { Outcome }
 import ./round { Round }
+import ./verdict { Verdict }
 
 // A heading, the customers and the border.
 pub const height = seat_count + 3
 
+// The longest offer leaves just room for a mistake's mark.
 const cell_width = 11
+
+data Cell { offer: Run, is_mistake: Bool = false }
 
 pub fn show(current: Round, guesses: Guesses) {
   record = current.book.entries
@@ -22,32 +26,34 @@ pub fn show(current: Round, guesses: Guesses) {
     heading("Guess", "Net")
     for seat in 0..seat_count {
       own = record.filter(entry => entry.seat == seat)
-      var cells = own.map(entry => answered_cell(entry))
+      var cells = own.map(entry => Cell { offer: answered_offer(entry) })
       if waiting is some(visit) and visit.seat == seat {
-        cells.push(cell("?", visit.offer, Style { reverse: true }))
+        cells.push(Cell { offer: marked_offer("?", visit.offer, Style { reverse: true }) })
       }
 
       net = own
         .filter(entry => entry.is_accepted)
         .sum(entry => entry.offer.side.sign * entry.offer.lots)
       who = name_label(seat, current.name(seat), waiting?.seat == seat)
-      row(who, guess_label(guesses[seat]), cells, plain(signed(net).pad_start(5)))
+      row(who, guess_label(guesses[seat]), cells, plain(signed(net).pad_start(4)))
     }
   })
 }
 
 // The board as it stood just after this step, with what the player couldn't see then.
-pub fn show_replay(outcome: Outcome, step: Step) {
+pub fn show_replay(outcome: Outcome, step: Step, verdicts: [Verdict]) {
   latest = outcome.book.entries[step]
-  box("Board", height: :fixed(height), () => {
+  box("Board · {mistake_mark.text} marks a mistake", height: :fixed(height), () => {
     heading("Was", "Made")
     for seat, person in outcome.deal.customers {
-      earlier = outcome.book.entries[..step].filter(entry => entry.seat == seat)
-      var cells = earlier.map(entry => answered_cell(entry))
-      if latest.seat == seat { cells.push(answered_cell(latest, is_highlighted: true)) }
+      earlier = verdicts[..step].filter(verdict => verdict.entry.seat == seat)
+      var cells = earlier.map(verdict => judged_cell(verdict))
+      if latest.seat == seat {
+        cells.push(judged_cell(verdicts[step], is_highlighted: true))
+      }
 
       who = name_label(seat, person.name, latest.seat == seat)
-      earned = money(outcome.earned_from_seat(seat, step + 1), 5)
+      earned = money(outcome.earned_from_seat(seat, step + 1), 4)
       row(who, kind_label(person.motive.kind()), cells, earned)
     }
   })
@@ -67,21 +73,27 @@ fn name_label(seat: Seat, name: Str, is_at_desk: Bool) -> Run {
   Run { text: "{seat + 1} {name}".pad_end(8), style: Style { bold: is_at_desk } }
 }
 
-fn row(who: Run, kind: Run, cells: [Run], last: Run) {
-  var runs: List<Run> = [who, kind]
-  for offer in cells {
-    runs.extend([plain(" "), offer, plain(" ".repeat(cell_width - 1 - offer.text.char_count()))])
+fn row(who: Run, kind: Run, cells: [Cell], last: Run) {
+  var runs: List<Run> = [who, kind, plain(" ")]
+  for cell in cells {
+    mark = if cell.is_mistake { mistake_mark } else { plain(" ") }
+    padding = " ".repeat(cell_width - 1 - cell.offer.text.char_count())
+    runs.extend([cell.offer, mark, plain(padding)])
   }
 
   line(runs + [plain(" ".repeat((hour_count - cells.size) * cell_width)), last])
 }
 
-fn answered_cell(entry: Entry, is_highlighted: Bool = false) -> Run {
-  mark = if entry.is_accepted { "✓" } else { "·" }
-  cell(mark, entry.offer, Style { bold: entry.is_accepted, reverse: is_highlighted })
+fn judged_cell(verdict: Verdict, is_highlighted: Bool = false) -> Cell {
+  Cell { offer: answered_offer(verdict.entry, is_highlighted), is_mistake: verdict.is_mistake() }
 }
 
-fn cell(mark: Str, offer: book.Offer, style: Style) -> Run {
+fn answered_offer(entry: Entry, is_highlighted: Bool = false) -> Run {
+  mark = if entry.is_accepted { "✓" } else { "·" }
+  marked_offer(mark, entry.offer, Style { bold: entry.is_accepted, reverse: is_highlighted })
+}
+
+fn marked_offer(mark: Str, offer: book.Offer, style: Style) -> Run {
   side = if offer.side is :buy { "B" } else { "S" }
   text = "{mark}{side}{offer.lots}@{offer.price}{eagerness_marks(offer)}"
   Run { text, style: Style { ..style, color: side_style(offer.side).color } }

@@ -1,6 +1,7 @@
 import extra/term_ui as ui
 import ./customer
 import ./helpers { drawn, low_deal, low_round }
+import ./verdict { judge }
 
 fn board(current: Round, guesses: Guesses = [none; 6]) -> Text {
   drawn((edit provider) => with ui.View = edit provider { show(current, guesses) })
@@ -20,4 +21,11 @@ test "the largest offers that can be dealt fit" {
   var current = Round.new(dealt)
   for _ in 0..30 { current.answer(true) }
   expect board(current).contains("✓B7@25!!!! ✓B8@25!!!! ✓B9@25!!!! ✓B9@25!!!! ✓B9@25!!!! +42 │")
+
+  outcome = current.outcome() else panic("the bell has rung")
+  replayed = drawn((edit provider) => with ui.View = edit provider {
+    show_replay(outcome, 29, judge(outcome.book.entries))
+  })
+
+  expect replayed.contains("✓B7@25!!!!✗✓B8@25!!!!✗✓B9@25!!!!✗✓B9@25!!!!✗✓B9@25!!!!✗-462 │")
 }

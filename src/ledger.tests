@@ -81,6 +81,16 @@ fn cells(notes: [Note]) -> Text {
   notes.map(note => "{if note.is_accepted { "✓" } else { "·" }}{note.cell()} ").join("")
 }
 
+fn judged_cells(name: Str, notes: [Note], judged: [Judgment]) -> Text {
+  var row = ""
+  for at, note in notes {
+    mark = if judged[at].cost is none { "" } else { "✗" }
+    if note.name == name { row.add("{cells([note]).trim()}{mark}".pad_end(11)) }
+  }
+
+  row
+}
+
 fn check_header(screen: Str, position: Int, round_number: Int, bank: Int) {
   holding = match position.sign() {
     1 => "long {position}"
@@ -210,15 +220,15 @@ fn check_score(screen: Str, notes: [Note], judged: [Judgment], total: Int) {
   }
 }
 
-// The replay's reason for an offer is in rows 6 to 9 and columns 2 to 42.
+// The replay's reason for an offer is in rows 6 and 7 and columns 2 to 42.
 fn check_reason(screen: Str, earlier: [Note], latest: Note, motive: Motive, dealt: Deal) {
-  rows = screen.lines()[6..10].map(row => row.char_list()[2..43].map(it => "{it}").join(""))
+  rows = screen.lines()[6..8].map(row => row.char_list()[2..43].map(it => "{it}").join(""))
   reason = squeezed(rows.join(" "))
   own = earlier.filter(note => note.name == latest.name)
   match motive {
     :insider(_) => {
       is_keen = (estimate(motive, dealt) - 21.0).abs() >= 2.0
-      expect reason.contains("expected a total of {estimate(motive, dealt)}. ")
+      expect reason.contains("expected {estimate(motive, dealt)}. ")
       expect reason.contains("too near 21") != is_keen
       expect reason.contains("You had traded") == (is_keen and not trades(own).is_empty())
     }
@@ -238,28 +248,33 @@ fn check_reason(screen: Str, earlier: [Note], latest: Note, motive: Motive, deal
       crowd = if latest.bought > 0 { "sellers" } else { "buyers" }
       lots = (lead * latest.bought.sign()).with_noun("lot", "lots")
       expect reason.ends_with(
-        if lead == 0 {
-          "a hunch."
-        } else {
-          "{crowd}, who led by {lots} in the others' latest offers."
-        }
+        if lead == 0 { "a hunch." } else { "{crowd}, who led the others' latest offers by {lots}." }
       )
     }
   }
 }
 
 // `notes` ends with the offer that's being replayed.
-fn check_replay(screen: Str, notes: [Note], dealt: Deal) {
+fn check_replay(screen: Str, notes: [Note], judged: [Judgment], dealt: Deal) {
   (shown, total) = (squeezed(screen), dealt.dice.sum())
   latest = notes[notes.size - 1]
   margin = if latest.bought > 0 { "{total} - {latest.price}" } else { "{latest.price} - {total}" }
-  expect shown.contains(if latest.is_accepted { "You accepted" } else { "You passed" })
-  expect shown.contains("│ {latest.bought.abs()} × ({margin}) = {signed(latest.gain(total))} │")
+  answer = if latest.is_accepted { "You accepted" } else { "You passed up" }
+  gain = signed(latest.gain(total))
+  expect shown.contains("│ {answer}: {latest.bought.abs()} × ({margin}) = {gain} │")
+
+  Judgment { odds, worth, cost } = judged[notes.size - 1]
+  ruling = if cost is some(amount) { "✗ Mistake, cost {tenths(amount)}" } else { "Not a mistake" }
+  fair_value = tenths(odds.fair_value.units)
+  expect shown.contains("│ Fair value {fair_value} Insider chance {odds.insider_chance}% │")
+  expect shown.contains("│ Worth {signed_tenths(worth)} {ruling} │")
 
   for seat, person in dealt.customers {
     (name, kind) = (person.name, person.motive.kind().name)
     own = notes.filter(note => note.name == name)
-    expect shown.contains("│ {seat + 1} {name} {kind} {cells(own)}{signed(profit(own, total))} │")
+    made = signed(profit(own, total)).pad_start(4)
+    row = "│ {seat + 1} {name} {kind} {judged_cells(name, notes, judged).pad_end(55)}{made} │"
+    expect shown.contains(squeezed(row))
     expect shown.contains("│ {name}, {kind}: {latest.terms()} │") == (name == latest.name)
     if name == latest.name {
       check_reason(screen, notes[..notes.size - 1], latest, person.motive, dealt)
@@ -305,7 +320,7 @@ fn check_sitting(seed: Int, rounds: [Answers], first_round: Int = 1) {
     for step in 0..30 {
       screen = player.press(if step == 0 { "r" } else { "\x1b[C" })
       expect squeezed(screen).contains(header)
-      check_replay(screen, notes[..step + 1], dealt)
+      check_replay(screen, notes[..step + 1], judged, dealt)
     }
 
     _ = player.press("r\r")

@@ -9,6 +9,7 @@ import ./verdict { Score }
 
 pub const faint = Style { dim: true }
 pub const strong = Style { bold: true }
+pub const mistake_mark = Run { text: "✗", style: strong }
 
 // Green and red are kept for gains and losses.
 pub table side_style(side: Side) -> Style {
@@ -46,8 +47,8 @@ pub fn money(amount: Int, width: Size = 0) -> Run {
   Run { text: signed(amount).pad_start(width), style: gain_style(amount) }
 }
 
-pub fn money_in_tenths(amount: Tenths) -> Run {
-  Run { text: signed_tenths(amount), style: gain_style(amount.units) }
+pub fn money_in_tenths(amount: Tenths, width: Size = 0) -> Run {
+  Run { text: signed_tenths(amount).pad_start(width), style: gain_style(amount.units) }
 }
 
 fn gain_style(gain: Int) -> Style {

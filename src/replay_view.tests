@@ -1,21 +1,23 @@
 import ./board_view
 import ./helpers { drawn, low_round }
+import ./verdict { judge }
 
 // The player accepts the first hour's offers, and no others.
 fn replay_at(step: Step) -> Text {
   outcome = low_round("y".repeat(6) + "n".repeat(24)).outcome() else panic("the bell has rung")
+  verdicts = judge(outcome.book.entries)
   drawn((edit provider) => with ui.View = edit provider {
-    show(outcome, step)
-    board_view.show_replay(outcome, step)
+    show(outcome, step, verdicts[step])
+    board_view.show_replay(outcome, step, verdicts)
     running_totals(outcome, step)
   })
 }
 
 test "a trade is explained, with its sum" {
   shown = replay_at(0)
-  expect shown.contains("Ada, insider: SELL 3 at 19") and shown.contains("a total of 15.5")
+  expect shown.contains("Ada, insider: SELL 3 at 19") and shown.contains("expected 15.5")
   expect shown.contains("You accepted") and shown.contains("3 × (16 - 19) = -9")
-  expect replay_at(2).contains("joined the sellers, who led by 1 lot")
+  expect replay_at(2).contains("joined the sellers, who led the others' latest offers by 1 ")
   expect replay_at(3).contains("too near 21")
   expect replay_at(6).contains("You had traded")
 }
@@ -25,6 +27,20 @@ test "each of the other reasons is put into words" {
   expect replay_at(8).contains("joined the buyers, who")
   expect replay_at(4).contains("had to sell") and not replay_at(4).contains("Pushed")
   expect explanation(:follows(0)).contains("went by a hunch")
+}
+
+test "the longest explanations fit on two lines" {
+  reason: Reason = each(
+    :knows(each(-19, 3, 19), each(0, 4)),
+    :must(customer.Need { side: each(:buy, :sell), lots: 3 }, 4),
+    :follows(each(-27, 0, 27)),
+  )
+
+  shown = drawn((edit provider) => with ui.View = edit provider {
+    ui.row(() => ui.text(explanation(reason), width: :fixed(41)))
+  })
+
+  expect shown.trim().lines().size == 2
 }
 
 test "a pass shows what it would have made, and earns nothing" {

@@ -239,10 +239,10 @@ fn replay(edit app: App, step: Step) {
   entry = outcome.book.entries[step]
   side_by_side(
     outcome.deal.glimpse(entry.seat),
-    () => replay_view.show(outcome, step),
+    () => replay_view.show(outcome, step, app.verdicts[step]),
     () => tape_view.show(app.round, outcome.book.entries[..step], entry, outcome.total()),
   )
-  board_view.show_replay(outcome, step)
+  board_view.show_replay(outcome, step, app.verdicts)
   replay_view.running_totals(outcome, step)
 
   if is_pressed(:right, help: "next") and Step.of(step + 1) is some(next) { app.replay(next) }

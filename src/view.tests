@@ -144,6 +144,29 @@ test "the replay shows the dice as each customer saw them" {
   }
 }
 
+test "the replay judges each answer, and its board marks the mistakes so far" {
+  var player = Player.new(2), shown = ""
+  _ = player.press("y".repeat(30) + "  ")
+  steps = [
+    ("Hugo, forced: BUY 3 at 23", "22.5", 42, "+1.5 Not a mistake"),
+    ("Nils, forced: SELL 4 at 19", "20.3", 39, "+5.2 Not a mistake"),
+    ("Keiko, insider: SELL 1 at 21", "20.2", 23, "-0.8 Not a mistake"),
+    ("Ada, insider: SELL 3 at 18", "15.7", 100, "-6.9 ✗ Mistake, cost 6.9"),
+    ("Odile, forced: BUY 1 at 22", "16.0", 17, "+6.0 Not a mistake"),
+    ("Rosa, follower: SELL 2 at 21", "16.6", 28, "-8.8 ✗ Mistake, cost 8.8"),
+    ("Nils, forced: SELL 4 at 20", "18.5", 0, "-6.0 ✗ Mistake, cost 6.0"),
+  ]
+
+  for step, (offer, fair_value, chance, worth) in steps {
+    shown = squeezed(player.press(if step == 0 { "r" } else { "\x1b[C" }))
+    expect shown.contains("│ {offer} │") and shown.contains("│ Worth {worth} │")
+    expect shown.contains("│ Fair value {fair_value} Insider chance {chance}% │")
+  }
+
+  marked = shown.words().filter(word => word.contains("@") and word.contains("✗"))
+  expect marked == ["✓S2@21✗", "✓S3@18!!!✗", "✓S4@20!✗"]
+}
+
 test "the replay's tape doesn't show a pass as a trade" {
   var player = Player.new()  // Ada comes first, and bids 21.
   expect player.press("n".repeat(30) + "  r").contains("│21 a·")
