@@ -287,6 +287,21 @@ fn check_replay(screen: Str, notes: [Note], judged: [Judgment], dealt: Deal) {
   check_tape(screen, notes)
 }
 
+// Starts and ends on the results.
+fn check_mistake_key(edit player: Player, judged: [Judgment]) {
+  mistakes = List
+    .filled_by(30, at => judged[at].cost.map(cost => (-cost, at + 1)))
+    .filter_map(it => it)
+    .sorted()
+  if mistakes.is_empty() { return }
+
+  for (_, step) in mistakes + [mistakes[0]] {
+    expect player.press("m").contains("Replay {step} of 30")
+  }
+
+  _ = player.press("r")
+}
+
 // Plays a round for each set of answers, and checks every screen on the way.
 fn check_sitting(seed: Int, rounds: [Answers], first_round: Int = 1) {
   var player = Player.new(seed, first_round), bank = 0
@@ -323,7 +338,9 @@ fn check_sitting(seed: Int, rounds: [Answers], first_round: Int = 1) {
       check_replay(screen, notes[..step + 1], judged, dealt)
     }
 
-    _ = player.press("r\r")
+    _ = player.press("r")
+    check_mistake_key(edit player, judged)
+    _ = player.press("\r")
   }
 }
 

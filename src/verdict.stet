@@ -56,6 +56,54 @@ pub fn judge(record: [Entry]) -> List<Verdict> {
   verdicts
 }
 
+// Whether m visits the mistake at step `a` before the one at `b`.
+spec fn comes_before(verdicts: [Verdict], a: Int, b: Int) -> Bool {
+  require 0 <= a < verdicts.size and 0 <= b < verdicts.size
+
+  verdicts[a].cost() > verdicts[b].cost() or (verdicts[a].cost() == verdicts[b].cost() and a < b)
+}
+
+// The step of the costliest mistake, or of the earliest among equals.
+pub fn worst_mistake(verdicts: [Verdict]) -> Int? {
+  claim (result is not none) == verdicts.any(it => it.is_mistake())
+  claim if result is some(worst) {
+    0 <= worst < verdicts.size
+      and verdicts[worst].is_mistake()
+      and every other in 0..verdicts.size { not comes_before(verdicts, other, worst) }
+  }
+
+  worst = try verdicts.find_max_by(it => it.cost())
+  if verdicts[worst].is_mistake() { worst } else { none }
+}
+
+// The step of the next costliest mistake after the one at `step`. Returns none if that's the last,
+// or isn't a mistake.
+pub fn mistake_after(verdicts: [Verdict], step: Size) -> Int? {
+  require step < verdicts.size
+
+  // It only goes forward, and skips no mistake.
+  claim if result is some(next) {
+    0 <= next < verdicts.size and verdicts[next].is_mistake() and comes_before(verdicts, step, next)
+  }
+
+  claim every other, verdict in verdicts {
+    if verdict.is_mistake() and comes_before(verdicts, step, other) {
+      result is some(next) and not comes_before(verdicts, other, next)
+    }
+  }
+
+  cost = verdicts[step].cost()
+  var found: Int? = none
+  for at, verdict in verdicts {
+    is_later = verdict.cost() < cost or (verdict.cost() == cost and at > step)
+    if not (verdict.is_mistake() and is_later) { continue }
+    if found is some(best) and verdicts[best].cost() >= verdict.cost() { continue }
+    found = at
+  }
+
+  found
+}
+
 // How the player did in one round, or in several. `cost` is that of all the mistakes.
 pub data Score { profit: Int, expected: Tenths, mistakes: Int, cost: Tenths }
 

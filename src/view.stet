@@ -16,6 +16,7 @@ import ./replay_view
 import ./results_view
 import ./round { Round }
 import ./tape_view
+import ./verdict { mistake_after, worst_mistake }
 
 const screen_columns = 80
 const screen_rows = 24
@@ -133,6 +134,11 @@ fn centered(children: fn()) {
 
 fn key_help(app: App) {
   ui.row(gap: 2, padding: (2, 0), () => {
+    // The library's list would give each arrow a label of its own, and the row wouldn't fit.
+    if app.phase is :replay(_) and app.overlay is none {
+      line([bold("←/→"), dim(" step  "), bold("home"), dim(" first  "), bold("end"), dim(" last")])
+    }
+
     ui.key_help()
     ui.spacer()
     if app.phase is :trading and app.overlay is none {
@@ -231,6 +237,7 @@ fn results(edit app: App) {
   results_view.who_knew_what(outcome, app.guesses)
 
   if is_pressed(:char('r'), help: "replay") { app.replay(0) }
+  mistake_key(edit app)
   if is_pressed(:enter, help: "next round") { app.next_round() }
 }
 
@@ -245,9 +252,18 @@ fn replay(edit app: App, step: Step) {
   board_view.show_replay(outcome, step, app.verdicts)
   replay_view.running_totals(outcome, step)
 
-  if is_pressed(:right, help: "next") and Step.of(step + 1) is some(next) { app.replay(next) }
-  if is_pressed(:left, help: "back") and Step.of(step - 1) is some(back) { app.replay(back) }
-  if is_pressed(:home, help: "first") { app.replay(0) }
-  if is_pressed(:end, help: "last") { app.replay(visit_count - 1) }
+  if is_pressed(:right) and Step.of(step + 1) is some(next) { app.replay(next) }
+  if is_pressed(:left) and Step.of(step - 1) is some(back) { app.replay(back) }
+  if is_pressed(:home) { app.replay(0) }
+  if is_pressed(:end) { app.replay(visit_count - 1) }
+  mistake_key(edit app)
   if is_pressed(:char('r'), help: "results") or is_pressed(:escape) { app.leave_replay() }
+}
+
+fn mistake_key(edit app: App) {
+  worst = worst_mistake(app.verdicts) else return
+  next = if app.phase is :replay(step) { mistake_after(app.verdicts, step) } else { none }
+  if is_pressed(:char('m'), help: if next is none { "worst mistake" } else { "next mistake" }) {
+    app.replay(next else worst)
+  }
 }

@@ -167,6 +167,64 @@ test "the replay judges each answer, and its board marks the mistakes so far" {
   expect marked == ["✓S2@21✗", "✓S3@18!!!✗", "✓S4@20!✗"]
 }
 
+test "m goes through the mistakes from the costliest, and round again" {
+  var player = Player.new(2)
+  results = player.press("y".repeat(30) + "  ")
+  for step in [6, 21, 27, 4, 20, 15, 23, 30, 7, 11, 12, 22, 25, 26, 16, 13, 6] {
+    expect player.press("m").contains("Replay {step} of 30")
+  }
+
+  expect player.press("\x1b[DM").contains("Replay 6 of 30")
+  expect player.press("\x1b[Cm").contains("Replay 11 of 30")
+  expect player.press("r") == results
+}
+
+test "a pass can be the costliest mistake" {
+  var player = Player.new(2)
+  shown = squeezed(player.press("n".repeat(30) + "  m"))
+  expect shown.contains("Replay 17 of 30") and shown.contains("Hugo, forced: BUY 4 at 25")
+  expect shown.contains("│ Fair value 17.0 Insider chance 0% │")
+  expect shown.contains("│ Worth +32.0 ✗ Mistake, cost 32.0 │")
+}
+
+test "equal costs go in the order of their offers, and a trade that won can be a mistake" {
+  var player = Player.new(7)
+  _ = player.press("y".repeat(30) + "  ")
+  for (step, cost) in [(24, "2.0"), (26, "2.0"), (4, "1.8"), (25, "1.0")] {
+    shown = squeezed(player.press("m"))
+    expect shown.contains("Replay {step} of 30") and shown.contains("Mistake, cost {cost} │")
+    if step == 4 { expect shown.contains(" = +15 │") }
+  }
+
+  shown = squeezed(player.press("\x1b[D".repeat(7)))
+  expect shown.contains("Replay 18 of 30") and shown.contains("│ Cleo, ")
+  expect shown.contains("SELL 3 at 20 │") and shown.contains("│ Fair value 20.6 ")
+  expect shown.contains("│ Worth +1.8 Not a mistake │")
+}
+
+test "m is listed with where it goes, and leaves room for the other keys" {
+  var player = Player.new(7)
+  expect player.press("y".repeat(30) + "  ")
+    .ends_with("  r replay  m worst mistake  enter next round  ? help  q quit")
+  for (keys, label) in [("r", "worst"), ("m", "next"), ("mmm", "worst")] {
+    expect player.press(keys)
+      .ends_with("  ←/→ step  home first  end last  m {label} mistake  r results  ? help  q quit")
+  }
+}
+
+test "with no mistakes, and on other screens, m does nothing and isn't listed" {
+  bell = "y".repeat(30)
+  (seed, keys) = each(
+    (32, flawless_in_seed_32 + each("  ", "  r")),
+    (6, "{bell}  " + each("?", "r?")),
+    (6, each("", "{bell}  \r") + each("", "yq", bell, "{bell} ")),
+  )
+
+  var player = Player.new(seed)
+  (screen, before) = (player.press(keys), copy player.app)
+  expect not screen.contains(" m ") and player.press("mM") == screen and player.app == before
+}
+
 test "the replay's tape doesn't show a pass as a trade" {
   var player = Player.new()  // Ada comes first, and bids 21.
   expect player.press("n".repeat(30) + "  r").contains("│21 a·")
@@ -248,7 +306,7 @@ test "whatever covers the game, neither time nor a key moves it on" {
   cover_in_any_way(edit player)
 
   before = copy player.app
-  for keys in ["", "y", "n", "1", "r", "\x1b[C", "\x1b[F", ""] {
+  for keys in ["", "y", "n", "1", "m", "r", "\x1b[C", "\x1b[F", ""] {
     _ = player.press(keys)
     expect player.app.phase == before.phase
     expect player.app == before
