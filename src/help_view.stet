@@ -1,7 +1,7 @@
 // How to play. It's the first thing that a player sees.
 import extra/term_ui as ui
 import ./customer { Kind }
-import ./look { bold, box, kind_label, line }
+import ./look { bold, box, kind_label, line, plain }
 
 fn tells(kind: Kind) -> Text {
   match kind {
@@ -28,13 +28,30 @@ pub fn show() {
         + "that they give up against 21 is marked with a ! of eagerness."
     )
 
-    for kind in Kind.all {
-      ui.row(() => {
-        ui.styled_text([kind_label(kind)], width: :fixed(10))
-        ui.text(tells(kind), width: :fill)
-      })
-    }
-
-    line([bold("Moods can add one lot and one point to any offer, so look for patterns.")])
+    ui.column(() => customers())
+    ui.column(() => measures())
   }))
+}
+
+fn customers() {
+  for kind in Kind.all {
+    ui.row(() => {
+      ui.styled_text([kind_label(kind)], width: :fixed(10))
+      ui.text(tells(kind), width: :fill)
+    })
+  }
+
+  line([bold("Moods can add one lot and one point to any offer, so look for patterns.")])
+}
+
+fn measures() {
+  line([
+    bold("Fair value"),
+    plain(" is the total to expect, given only the offers and answers so far."),
+  ])
+  line([
+    bold("Mistakes"),
+    plain(" are answers that give up 1.0 or more at fair value, win or lose."),
+  ])
+  line([bold("Luck"), plain(" is your profit, less what your trades were worth at fair value.")])
 }

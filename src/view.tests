@@ -238,6 +238,13 @@ test "the help fits, and no trade is made behind it" {
   expect player.press(" ") == before
 }
 
+test "the help explains fair value, mistakes and luck" {
+  var player = Player.new()
+  shown = squeezed(player.press("?"))
+  expect shown.contains("│ Fair value is the total ") and shown.contains("│ Mistakes are answers ")
+  expect shown.contains("│ Luck is your profit, less what your trades were worth at fair value. │")
+}
+
 test "the help says that a follower leaves their own offer out" {
   var player = Player.new(4)
   expect player.press("n".repeat(19)).contains("Greta wants to SELL")
