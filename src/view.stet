@@ -136,7 +136,14 @@ fn key_help(app: App) {
   ui.row(gap: 2, padding: (2, 0), () => {
     // The library's list would give each arrow a label of its own, and the row wouldn't fit.
     if app.phase is :replay(_) and app.overlay is none {
-      line([bold("←/→"), dim(" step  "), bold("home"), dim(" first  "), bold("end"), dim(" last")])
+      line([
+        plain("←/→"),
+        dim(" step  "),
+        plain("home"),
+        dim(" first  "),
+        plain("end"),
+        dim(" last"),
+      ])
     }
 
     ui.key_help()
