@@ -63,7 +63,9 @@ pub type App {
 
   // The bank has each round's score once, from its results on, and never changes an earlier one.
   claim if @phase is :results | :replay(_) {
-    @scores.size == @round_number and @scores.last() == score_of(@round)
+    @scores.size == @round_number
+      and @scores.last()?.profit == @round.outcome()?.profit()
+      and @scores.last() == score_of(@round)
   } else {
     @scores.size == @round_number - 1
   }
@@ -147,6 +149,9 @@ fn score_of(round: Round) -> Score? {
   claim (result is not none) == (round.book.entries.size == 30)
   claim result?.profit == round.outcome()?.profit()
 
+  // Only the profit depends on the deal.
+  claim if result is some(score) { score == Score.new(score.profit, judge(round.book.entries)) }
+
   outcome = try round.outcome()
   Score.new(outcome.profit(), judge(round.book.entries))
 }
@@ -158,7 +163,9 @@ pub fn App.closing_scores(self) -> List<Score> {
   // Every round whose bell has rung counts once, whatever is on the screen, and no other does.
   claim result.first_items(earlier_rounds) == @scores.first_items(earlier_rounds)
   claim if @round.book.entries.size == 30 {
-    result.size == earlier_rounds + 1 and result.last() == score_of(@round)
+    result.size == earlier_rounds + 1
+      and result.last()?.profit == @round.outcome()?.profit()
+      and result.last() == score_of(@round)
   } else {
     result.size == earlier_rounds
   }

@@ -29,7 +29,12 @@ pub fn Verdict.is_mistake(self) -> Bool {
 }
 
 pub fn Verdict.cost(self) -> Tenths {
-  claim result == if @is_mistake() { @worth().abs() } else { 0.0 }
+  // A mistake costs what the other answer was worth, less what this one was.
+  claim if @is_mistake() {
+    result == if @entry.is_accepted { -@worth() } else { @worth() }
+  } else {
+    result == 0.0
+  }
 
   if @is_mistake() { @worth().abs() } else { 0.0 }
 }
@@ -56,6 +61,15 @@ pub fn judge(record: [Entry]) -> List<Verdict> {
   verdicts
 }
 
+// Take any two rounds that look the same up to an answer. Whatever their deals, and whatever
+// happened later, that answer gets the same verdict in both.
+pub proof fn verdicts_use_only_what_was_public(a: List<Entry>, b: List<Entry>, step: Size) {
+  require step < a.size, step < b.size
+  require a[..step] == b[..step], a[step] == b[step]
+
+  claim if judge(a) returns one and judge(b) returns other { one[step] == other[step] }
+}
+
 // Whether m visits the mistake at step `a` before the one at `b`.
 spec fn comes_before(verdicts: [Verdict], a: Int, b: Int) -> Bool {
   require 0 <= a < verdicts.size and 0 <= b < verdicts.size
@@ -72,8 +86,7 @@ pub fn worst_mistake(verdicts: [Verdict]) -> Int? {
       and every other in 0..verdicts.size { not comes_before(verdicts, other, worst) }
   }
 
-  worst = try verdicts.find_max_by(it => it.cost())
-  if verdicts[worst].is_mistake() { worst } else { none }
+  find_costliest(verdicts.map(it => it.cost()))
 }
 
 // The step of the next costliest mistake after the one at `step`. Returns none if that's the last,
@@ -92,16 +105,17 @@ pub fn mistake_after(verdicts: [Verdict], step: Size) -> Int? {
     }
   }
 
-  cost = verdicts[step].cost()
-  var found: Int? = none
-  for at, verdict in verdicts {
-    is_later = verdict.cost() < cost or (verdict.cost() == cost and at > step)
-    if not (verdict.is_mistake() and is_later) { continue }
-    if found is some(best) and verdicts[best].cost() >= verdict.cost() { continue }
-    found = at
-  }
+  costs = verdicts.map(it => it.cost())
+  find_costliest(List.filled_by(costs.size, at => {
+    is_still_to_come = costs[at] < costs[step] or (costs[at] == costs[step] and at > step)
+    if is_still_to_come { costs[at] } else { 0.0 }
+  }))
+}
 
-  found
+// Returns none if nothing has a cost.
+fn find_costliest(costs: [Tenths]) -> Int? {
+  at = try costs.find_max_by(cost => cost)
+  if costs[at] > 0.0 { at } else { none }
 }
 
 // How the player did in one round, or in several. `cost` is that of all the mistakes.
