@@ -37,7 +37,14 @@ fn main() {
   wait_for(terminal, edit screen, "Replay 2 of 30")
   terminal.add("r\r".bytes)
   wait_for(terminal, edit screen, "Round 2")
+  for round_number in 3..=101 {
+    terminal.add("{"yn".repeat(15)}  \r".bytes)
+    wait_for(terminal, edit screen, "Round {round_number}")
+  }
+
   terminal.add("q".bytes)
+  wait_for(terminal, edit screen, "after 100 rounds")
+  wait_for(terminal, edit screen, "mistakes cost")
 
   // Read to the end, since it can't end while the terminal's buffer is full.
   while tasks.limit_waits(10s, () => terminal.next()) is not none {}
