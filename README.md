@@ -10,6 +10,20 @@ A trading game for the terminal. Six dice are hidden, and at the closing bell ea
 
 A board records every offer. After the reveal you see who knew what and what you earned from each kind, and a replay gives the reason for each offer.
 
+## Skill or luck
+Once the last die has turned, each answer is judged by what you could have known when you gave it.
+
+| Measure | What it is |
+|-|-|
+| Fair value | The total to expect from the offers up to this one and your earlier answers, by the exact odds |
+| Insider chance | The chance, by the same odds, that this customer is an insider |
+| Worth | What accepting would gain if the total were the fair value |
+| Mistake | Accepting a worth of -1.0 or less, or passing one of +1.0 or more. It costs that much |
+| Expected | The sum of the worths that you accepted |
+| Luck | Your profit less Expected |
+
+A worth ignores how your answer changes later offers. So passing on a forced customer to get a better price may count as a mistake.
+
 ## Running it
 It needs a terminal of at least 80 by 24.
 
@@ -23,10 +37,11 @@ It needs a terminal of at least 80 by 24.
 | 1 to 6 | Note your guess at that customer's kind |
 | Space | Close the help, or reveal the dice after the bell |
 | r | Open or close the replay. Left, Right, Home and End move through it |
+| m | Replay your costliest mistake, and then the next costliest |
 | Enter | Start the next round, from the results |
 | ?, q | Help, quit |
 
-Caps Lock makes no difference. When you leave, it prints your score and the seed. A round counts from its bell, whether or not you stay for the dice.
+Caps Lock makes no difference. When you leave, it prints your score and the seed, and then Expected, luck and the mistakes if any round counts. A round counts from its bell, whether or not you stay for the dice.
 
 It has two limits:
 - Someone who searches the seeds with a program can find the dice, from the names and the order of the first hour. A fresh seed has only nine digits, so that takes minutes.
@@ -38,9 +53,13 @@ These hold for every call that returns. They're about the game's state and four 
 - The customers, their moods and their order are drawn without looking at the dice, from the random numbers that come after the roll. That those numbers are unrelated to the dice is only tested.
 - Given the same public record, a customer makes the same offer whatever the dice that they haven't seen, and whoever the other customers really are.
 - Your profit is exactly the sum of each trade's gain or loss against the true total. So are the earnings from each customer and each kind, and the three kinds add up to the profit.
-- Your position is the lots that you bought less those that you sold. "Just the winners" adds up exactly the offers that would have gained, and is never below your profit.
-- The bank keeps each round's profit once, from its results on, and never changes an earlier one. Until the last die turns, the amount that's formatted for the Bank is the total of the earlier rounds, and the header can't reach the dice at all. Drawing it, and the amount from then on, are only tested.
-- The closing score is made of the profit of every round whose bell has rung, once each, and no other. Adding them up and printing them, however you leave, is only tested.
+- Your position is the lots that you bought less those that you sold.
+- An answer's verdict depends only on it, its offer, and the offers and answers before it. The dice, who was really who, your guesses and later offers make no difference. That the odds are right is only tested.
+- Given the fair values, each worth, mistake and cost, and Expected, are as the table above defines them. Expected and Luck add up to exactly the profit, for a round or for several.
+- The game holds no verdicts or score for a round until its last die has turned.
+- The mistake that's picked as the worst is the costliest, and the earliest among equals. The next is picked in the same order, with none skipped. That m goes to them, and from the last to the first, is only tested.
+- The bank keeps each round's profit, Expected and mistakes once, from its results on, and never changes an earlier one. Until the last die turns, the amount that's formatted for the Bank is the total of the earlier rounds, and the header can't reach the dice at all. Drawing it, and the amount from then on, are only tested.
+- The closing score is made of those figures for every round whose bell has rung, once each, and no other. That their sums are printed, however you leave, is only tested.
 - An answer records exactly the offer that was waiting, and nothing in the round rewrites it. A pass gains and loses nothing.
 - Each y or n that a screen takes is answered. In no round does a screen undo that answer, an earlier one or a profit in the bank, even by putting back an earlier copy of the whole game.
 - An insider only offers a price that they expect to win on. A forced customer always offers their own side, at a price that's better for you than 21.
@@ -49,11 +68,11 @@ These hold for every call that returns. They're about the game's state and four 
 - Only y or Y accepts an offer, only n or N passes one, and only Space starts the reveal. That they always do is only tested.
 - Before the bell, q never quits a round in which you've traded unless the question about that is already open, whatever the terminal's size. That it quits at once after the bell is only tested.
 
-The compiler also keeps the seed and the deal from the screens, in every round and through any method that's added. A screen can reach them in only four ways: a customer's name, the offer that's waiting, the outcome once the reveal has started, and starting the next round. It can't read the closing score or deal a round itself (see package.stet). Nor can it answer an offer or start the reveal without the key, even in a copy of the game.
+The compiler also keeps the seed and the deal from the screens, in every round and through any method that's added. A screen can reach them in only four ways: a customer's name, the offer that's waiting, the outcome once the reveal has started, and starting the next round. It can't read the closing score or deal a round itself (see package.stet), or call for the odds except by turning the last die. Nor can it answer an offer or start the reveal without the key, even in a copy of the game.
 
 These are still open. The tests below would catch them only on the screens and in the rounds that they play.
 - Code that rightly holds a secret could pass it on some other way. The dealer could hide a motive in a customer's name, or main could draw the seed.
-- Once the reveal has started, a screen has the whole outcome, and could show a die before its turn.
+- Once the reveal has started, a screen has the whole outcome, and could show a die before its turn. It could also finish the reveal in a copy of the game, and show its verdicts.
 - A screen could stop listening for a key. It could also undo a key other than y or n in the instant that it's pressed, which comes to the same thing.
 - Between one key and the next, the game is kept by the terminal library, and afterwards by main. Neither is proved to leave it alone. The library does undo a key if the screen panics on it.
 
@@ -61,11 +80,13 @@ Ranges, overflow, and that no screen asks for the outcome before the reveal, are
 
 ## What's only tested
 - That the screen gives nothing away before the reveal. Over three rounds of random keys, from round 1, 4 or 999, each screen has to match that of a game with the same offers, but another seed, other dice and other motives.
-- That the figures on the screen are the right ones. A test player copies the offers off the screen into its own ledger, and checks the header, desk, board, tape, results and replay, with its reasons, against it, over three rounds from round 1, 4 or 999. "Accepting everything" is checked by playing the deal that way.
+- That the figures on the screen are the right ones. A test player copies the offers off the screen into its own ledger, and checks the header, desk, board, tape, results and replay, with its reasons, against it, over three rounds from round 1, 4 or 999. "Accepting everything" is checked by playing the deal that way. The ledger takes just the odds from the game, and works out the other measures and the order of m itself.
+- That the odds are right. At 38 offers, they're compared with a slow model that tries every roll, peek and seating. The chances that they start from are compared with 100,000 real deals.
+- That the odds are honest. Seven robots play 2,000 rounds each, and their luck has to average within three standard errors of zero. Customers also have to be insiders about as often as their chance says.
 - That the game stands still behind the help, the question about quitting, and a terminal that's too small.
 - That each capital does what its small letter does, on every screen.
 - The other keys, the wording, the layout, and the choice of a fresh seed.
-- The line that's printed at the end, after q, Ctrl-C and four signals, from each phase of a round.
+- The lines that are printed at the end, after q, Ctrl-C and four signals, from each phase of a round.
 - That the dice are fair, the mix of customers, and their tells.
 - That the dice say nothing about who is who, and that seats, names, moods, queues and the round before say nothing about either. This is counted a pair at a time over 6,000 deals, so it could miss a faint or rare link.
 - That skill pays, as below.
@@ -92,6 +113,8 @@ So reading the customers pays best, but most of its profit can be had without. G
 | dice, book | The dice, the public record and the accounts |
 | customer, deal | How offers are chosen, and all that chance decides |
 | round, outcome | A round with its secrets kept, and one with them revealed |
+| priors, odds | How likely each deal is, before any offer and after each |
+| verdict | Worths, mistakes and their order, Expected and luck |
 | hidden | The wrapper that keeps the seed and the deal from the screens |
 | app | The phases, the guesses, the bank and the closing score |
 | view, `*_view`, look | The keys and the layout, each panel, and their shared styles |
