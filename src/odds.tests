@@ -1,4 +1,3 @@
-import arrays
 import random
 import ./customer { Kind, Mood, Need }
 import ./deal { Deal }
@@ -45,9 +44,12 @@ fn chance_of_offers(motive: Motive, glimpse: Glimpse, seat: Seat, record: [Entry
 fn mean(values: [F64]) -> F64 { values.sum() / F64(values.size) }
 
 fn peeks_of(size: Int) -> List<dice.Peek> {
-  List
-    .filled_by(64, bits => arrays.map([1, 2, 4, 8, 16, 32], bit => (bits & bit) != 0))
-    .filter(peek => peek.count(it => it) == size)
+  var peeks = List.filled(64, [false; 6])
+  for bits in 0..64 {
+    for i, bit in [1, 2, 4, 8, 16, 32] { peeks[bits][i] = (bits & bit) != 0 }
+  }
+
+  peeks.filter(peek => peek.count(it => it) == size)
 }
 
 fn chances_of_kinds() -> Map<List<Kind>, F64> {
@@ -77,7 +79,8 @@ fn model(record: [Entry]) -> (F64, F64) {
 
   var by_glimpse = Map<Glimpse, List<F64>>(), whole = 0.0, totals = 0.0, as_insider = 0.0
   for number in 0..46_656 {
-    roll: Dice = arrays.map([1, 6, 36, 216, 1296, 7776], unit => dice.Face(1 + number / unit % 6))
+    var roll: Dice = [1; 6]
+    for i, unit in [1, 6, 36, 216, 1296, 7776] { roll[i] = 1 + number / unit % 6 }
     for edit chances in by_kind { chances[0] = 0.0 }
     for peeks in peeks_by_size {
       for peek in peeks {
