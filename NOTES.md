@@ -1,5 +1,8 @@
 # Notes
 
+## Open question
+Should "Score so far" count a round between its bell and its last die? The ticket asks for the score that I'd leave with, which does count it. But that would show the round's Expected, luck and mistakes early, against rule 14, and its profit would give away the total while guesses can still be changed. So for that stretch the box has only the earlier rounds, as the Bank does, and says that this one is still to be added.
+
 ## Rules that must always hold
 1. The dice never change once a round has begun, and nor does who saw which.
 2. Customers act only on the dice they've seen, their own needs and the public record.
@@ -12,9 +15,10 @@
 9. Until the last die turns, the Bank on the screen says nothing about this round.
 10. A capital letter does exactly what its small letter does.
 11. An answer is judged only by what was public when I gave it. The dice, who was really who, my guesses and later offers make no difference.
-12. Expected and Luck add up to exactly my profit, in each round and when I leave.
+12. Expected and Luck add up to exactly my profit, in each round, in "Score so far" and when I leave.
 13. The odds are honest: over many rounds, luck averages about zero for any way of playing that sees only the screen.
 14. No screen shows this round's measures until its last die has turned.
+15. Looking at my score changes nothing in the game, or in what's printed when I leave.
 
 ## Other rules
 - A customer's needs include a mood for each hour: a point more on the price, a lot more, and a side to take when nothing else decides it. Moods are dealt before the round, without regard to the dice.
@@ -31,7 +35,10 @@
 - The results give Expected, Luck, and the number and cost of the mistakes. Each step of the replay gives the fair value, the insider chance, the worth and any mistake's cost, and its board puts a ✗ after each mistake so far. Amounts have one decimal, and worth, Expected and Luck have a sign unless they're 0.0.
 - On the results, or at a step that isn't a mistake, m opens the replay at the costliest mistake. At a mistake it goes to the next costliest, and from the last back to the first. Equal costs go in the order of their offers. With no mistakes, and on other screens, m does nothing and isn't listed.
 - If any round counts, a second closing line adds up Expected, Luck and the mistakes of the rounds that do.
+- s opens "Score so far" over any phase of a round, and is listed there as "s score". It does nothing in the help, at the question about quitting or in a terminal that's too small.
+- That box has the words of the closing lines, without the seed, for the rounds whose last die has turned. With none, it says "No rounds yet." From a round's bell to its last die, it also says "This round is added after the reveal."
+- s, Space or Esc closes the box, and does nothing else. q and Ctrl-C work as in the help, so declining to quit goes back to the game and not to the box. Other keys do nothing.
 - Before the bell, q asks first if the player has traded. After it, q quits at once. Ctrl-C never asks, and exits with 130.
-- The game waits behind the question about quitting. It also waits, even during the reveal, behind the help and in a terminal that's too small. There, only q and its question work.
+- The game waits behind the question about quitting. It also waits, even during the reveal, behind the help, behind "Score so far" and in a terminal that's too small. In such a terminal, only q and its question work.
 - On the tape, a capital is a trade. An offer that was passed, or is still waiting, is a small letter.
 - A fresh seed has at most nine digits, so that it can be passed on.
