@@ -35,6 +35,14 @@ pub fn signed_tenths(amount: Tenths) -> Text {
   if amount > 0.0 { "+{amount}" } else { "{amount}" }
 }
 
+pub fn profit_text(profit: Int, rounds: Size) -> Text {
+  "{signed(profit)} after {rounds.with_noun("round", "rounds")}"
+}
+
+pub fn luck_text(score: Score) -> Text {
+  "Expected {signed_tenths(score.expected)}, luck {signed_tenths(score.luck())}"
+}
+
 pub fn mistakes_text(score: Score) -> Text {
   match score.mistakes {
     0 => "No mistakes"

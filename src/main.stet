@@ -7,7 +7,7 @@ import screen_io { ScreenIo }
 import terminal
 import extra/term_ui as ui
 import ./app { App }
-import ./look { mistakes_text, signed, signed_tenths }
+import ./look { luck_text, mistakes_text, profit_text }
 import ./verdict { Score, add_up }
 import ./view
 
@@ -46,12 +46,8 @@ fn run_on_screen(edit app: App) -> ui.Ending {
 
 fn print_closing_lines(scores: [Score], seed: Int) {
   score = add_up(scores)
-  rounds = scores.size.with_noun("round", "rounds")
-  Console.print("{signed(score.profit)} after {rounds}. For the same deals: --seed {seed}")
-  if scores.is_empty() { return }
-
-  (expected, luck) = (signed_tenths(score.expected), signed_tenths(score.luck()))
-  Console.print("Expected {expected}, luck {luck}. {mistakes_text(score)}.")
+  Console.print("{profit_text(score.profit, scores.size)}. For the same deals: --seed {seed}")
+  if not scores.is_empty() { Console.print("{luck_text(score)}. {mistakes_text(score)}.") }
 }
 
 fn main() -> u8 {

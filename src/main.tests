@@ -5,6 +5,7 @@ import system { FakeEnv, FakeLog, FakeStdin, FakeStdout }
 import unix { FakeTerminal }
 import ./deal { Deal }
 import ./helpers { keys_for, played }
+import ./look { signed }
 import ./odds { odds_at }
 import ./round { Round }
 
