@@ -136,14 +136,7 @@ fn key_help(app: App) {
   ui.row(gap: 2, padding: (2, 0), () => {
     // The library's list would give each arrow a label of its own, and the row wouldn't fit.
     if app.phase is :replay(_) and app.overlay is none {
-      line([
-        plain("←/→"),
-        dim(" step  "),
-        plain("home"),
-        dim(" first  "),
-        plain("end"),
-        dim(" last"),
-      ])
+      line([plain("←/→"), dim(" step  "), plain("home/end"), dim(" jump")])
     }
 
     ui.key_help()
@@ -264,7 +257,7 @@ fn replay(edit app: App, step: Step) {
   if is_pressed(:home) { app.replay(0) }
   if is_pressed(:end) { app.replay(visit_count - 1) }
   mistake_key(edit app)
-  if is_pressed(:char('r'), help: "results") or is_pressed(:escape) { app.leave_replay() }
+  if is_pressed(:char('r'), help: "back") or is_pressed(:escape) { app.leave_replay() }
 }
 
 fn mistake_key(edit app: App) {

@@ -208,7 +208,7 @@ test "m is listed with where it goes, and leaves room for the other keys" {
     .ends_with("  r replay  m worst mistake  enter next round  ? help  q quit")
   for (keys, label) in [("r", "worst"), ("m", "next"), ("mmm", "worst")] {
     expect player.press(keys)
-      .ends_with("  ←/→ step  home first  end last  m {label} mistake  r results  ? help  q quit")
+      .ends_with("  ←/→ step  home/end jump  m {label} mistake  r back  ? help  q quit")
   }
 }
 
