@@ -15,7 +15,7 @@ pub type Phase = trading | revealing(turned: Size) | results | replay(Step)
 pub type Guesses = [Kind?; seat_count]
 
 // Something that covers the game, and takes its keys.
-pub type Overlay = help | quit_question
+pub type Overlay = help | score | quit_question
 
 pub type App {
   pub overlay: Overlay? = :help,
@@ -175,6 +175,11 @@ pub fn App.closing_scores(self) -> List<Score> {
   } else {
     @scores
   }
+}
+
+// Whether this round counts already, but isn't in the bank until its last die turns.
+pub fn App.is_round_pending(self) -> Bool {
+  @phase is :trading | :revealing(_) and @round.book.entries.size == deal.visit_count
 }
 
 // Whether quitting now would throw away trades that haven't been settled.

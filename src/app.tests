@@ -49,6 +49,7 @@ test "no key in any round shows anything of the seed, the dice or who is who" {
   set_time_limit(120s)
   (seed, first_round) = each((0, 1), (1, 1), (2, 1), (3, 1), (4, 4), (5, 999))
   var real = Player.new(seed, first_round), twin = Player.new(seed + 1000, first_round)
+  twin.app.scores = real.app.scores  // The rounds that were skipped are over, and so are no secret.
   var rng = random.new(seed)
   while real.app.round_number < first_round + 3 {
     events = real.session.active_events()

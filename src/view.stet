@@ -15,6 +15,7 @@ import ./odds
 import ./replay_view
 import ./results_view
 import ./round { Round }
+import ./score_view
 import ./tape_view
 import ./verdict { mistake_after, worst_mistake }
 
@@ -60,6 +61,7 @@ pub fn show(edit app: App) {
   claim never uses ui.is_pressed except [is_pressed, ui.dialog]
 
   is_asking = app.overlay == :quit_question
+  is_showing_score = app.overlay == :score
   ui.with_size((columns, rows) => {
     if columns < screen_columns or rows < screen_rows { return too_small(edit app) }
 
@@ -69,6 +71,8 @@ pub fn show(edit app: App) {
       quit_key(edit app)
       key_help(app)
     })
+
+    if is_showing_score { score_box(edit app) }
   })
 
   if is_asking { quit_question(edit app) }
@@ -110,6 +114,19 @@ fn quit_question(edit app: App) {
   })
 }
 
+// It shows the bank, since the closing score would give this round away before its dice turn.
+fn score_box(edit app: App) {
+  ui.dialog("score", "Score so far", gap: 1, () => {
+    ui.column(() => score_view.show(app.scores, app.is_round_pending()))
+    if is_pressed(:char(' '), help: "close") or is_pressed(:char('s')) or is_pressed(:escape) {
+      app.overlay = none
+    }
+
+    quit_key(edit app)
+    ui.key_help()
+  })
+}
+
 fn game(edit app: App) {
   match app.phase {
     :trading => trading(edit app)
@@ -118,6 +135,7 @@ fn game(edit app: App) {
     :replay(step) => replay(edit app, step)
   }
 
+  if is_pressed(:char('s'), help: "score") { app.overlay = :score }
   if is_pressed(:char('?'), help: "help") { app.overlay = :help }
 }
 

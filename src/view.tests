@@ -17,7 +17,7 @@ test "the keys and the board's marks are labeled with what they mean" {
   var player = Player.new()
   screen = player.press("")
   expect screen.contains("y accept  n pass") and screen.contains("✓ traded  · passed")
-  expect squeezed(screen).ends_with("\ny accept n pass ? help q quit 1-6 guess who is who")
+  expect squeezed(screen).ends_with("\ny accept n pass s score ? help q quit 1-6 guess who is who")
 }
 
 test "keys that run past the bell neither trade nor reveal" {
@@ -205,10 +205,10 @@ test "equal costs go in the order of their offers, and a trade that won can be a
 test "m is listed with where it goes, and leaves room for the other keys" {
   var player = Player.new(7)
   expect player.press("y".repeat(30) + "  ")
-    .ends_with("  r replay  m worst mistake  enter next round  ? help  q quit")
+    .ends_with("  r replay  m worst mistake  enter next round  s score  ? help  q quit")
   for (keys, label) in [("r", "worst"), ("m", "next"), ("mmm", "worst")] {
     expect player.press(keys)
-      .ends_with("  ←/→ step  home/end jump  m {label} mistake  r back  ? help  q quit")
+      .ends_with("  ←/→ step  home/end jump  m {label} mistake  r back  s score  ? help  q quit")
   }
 }
 
@@ -319,6 +319,47 @@ test "whatever covers the game, neither time nor a key moves it on" {
     expect player.app == before
     player.session.advance(1h)
   }
+}
+
+test "s is listed in every phase, and closing its box does nothing else" {
+  var player = Player.new()
+  (screen, before) = (player.press(keys_to_any_phase()), copy player.app)
+  expect screen.contains("  s score  ")
+  expect player.press("s").contains("Score so far")
+  expect player.press(each("s", " ", "\x1b")) == screen and player.app == before
+}
+
+test "no other key does anything in the box, even one that's typed along with the s" {
+  var player = Player.new()
+  _ = player.press(keys_to_any_phase())
+  var looker = copy player
+  opened = looker.press("s")
+  for key in ["y", "n", "1", "m", "r", "?", "\r", "\t", "\x1b[C", "\x1b[F", "\x1b[6~"] {
+    var other = copy player
+    expect other.press("s{key}") == opened and other.app == looker.app
+  }
+}
+
+test "whatever else covers the game, s does nothing and isn't listed" {
+  var player = Player.new()
+  _ = player.press("yn")
+  match each("?", "q", none) {
+    some(key) => _ = player.press(key)
+    none => player.session.resize((79, 24))
+  }
+
+  (screen, before) = (player.press(""), copy player.app)
+  expect not screen.contains("s score") and player.press("s") == screen and player.app == before
+}
+
+test "the box waits, unseen, while the terminal is too small" {
+  var player = Player.new()
+  opened = player.press("ys")
+  player.session.resize(each((79, 24), (80, 23)))
+  screen = player.press(each("", "s", " ", "\x1b"))
+  expect screen.contains("at least 80 by 24") and not screen.contains("Score so far")
+  player.session.resize((80, 24))
+  expect player.press("") == opened
 }
 
 test "no key but y and n answers an offer" {
