@@ -178,6 +178,41 @@ test "a loss with no mistakes is put down to luck" {
       + "Expected +149.4, luck -178.4. No mistakes.\n"
 }
 
+test "q in the score box quits at once, and prints the box's figures" {
+  run_as_written()
+  Env.arguments = ["--seed", "6"]
+  Stdin.after(1s, " {"y".repeat(30)}  \ryyysqs {"y".repeat(27)}  s")
+  Stdin.after(2s, "q")
+  expect main() == 0 and Stdout.out.contains("Expected -11.2, luck +3.2.   ")
+  expect closing_lines()
+    == "-8 after 2 rounds. For the same deals: --seed 6\n"
+      + "Expected -11.2, luck +3.2. 39 mistakes cost 305.5.\n"
+}
+
+test "Ctrl-C in the score box exits with 130, and prints the box's figures" {
+  run_as_written()
+  Env.arguments = ["--seed", "32"]
+  Stdin.after(1s, " nnyyyynnnynyynynnyyynnynnynynn  \rs")
+  Stdin.after(2s, "\x03")
+  expect main() == 130 and Stdout.out.contains("Expected +149.4, luck -178.4.   ")
+  expect closing_lines()
+    == "-29 after 1 round. For the same deals: --seed 32\n"
+      + "Expected +149.4, luck -178.4. No mistakes.\n"
+}
+
+test "looking at the score after every key changes nothing that's printed" {
+  run_as_written()
+  Env.arguments = ["--seed", "6"]
+  look = "s" + each("s", " ", "\x1b")
+  keys = " {"y".repeat(30)}  mr\r{"y".repeat(30)}" + each("", " ", "  ")
+  Stdin.after(1s, keys.char_list().map(key => "{key}{look}").join(""))
+  Stdin.after(2s, "q")
+  expect main() == 0
+  expect closing_lines()
+    == "-8 after 2 rounds. For the same deals: --seed 6\n"
+      + "Expected -11.2, luck +3.2. 39 mistakes cost 305.5.\n"
+}
+
 test "a hundred rounds add up" {
   set_time_limit(120s)  // It draws thousands of frames.
   run_as_written()
@@ -198,7 +233,7 @@ table Place     | answered: Size | keys: Str {
   results_again | 30             | "  rr"
 }
 
-type Cover = uncovered | help | small_terminal
+type Cover = uncovered | help | score_box | small_terminal
 type WayOut = q | ctrl_c | term | int | hup | quit
 
 fn leave_after(time: Duration, way_out: WayOut) {
@@ -225,6 +260,7 @@ test "however the player leaves, the score is that of every round whose bell has
   Stdin.after(1s, " " + "{keys_for(answers)}  \r".repeat(earlier_rounds))
   Stdin.after(2s, keys_for(answers[..place.answered]) + place.keys)
   if cover == :help { Stdin.after(3s, "?") }
+  if cover == :score_box { Stdin.after(3s, "s") }
   if cover == :small_terminal { narrow_after(3s) }
   leave_after(4s, way_out)
   expect main() == if way_out is :q { 0 } else { 130 }

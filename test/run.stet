@@ -42,8 +42,12 @@ fn main() {
     wait_for(terminal, edit screen, "Round {round_number}")
   }
 
-  terminal.add("q".bytes)
+  terminal.add("s".bytes)
+  wait_for(terminal, edit screen, "Score so far")
   wait_for(terminal, edit screen, "after 100 rounds")
+
+  terminal.add("q".bytes)
+  wait_for(terminal, edit screen, "after 100 rounds. For the same deals")
   wait_for(terminal, edit screen, "mistakes cost")
 
   // Read to the end, since it can't end while the terminal's buffer is full.
