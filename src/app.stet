@@ -100,6 +100,11 @@ pub spec fn App.continues(self, earlier: App) -> Bool {
     }
 }
 
+// Whether the two differ in nothing but what covers them.
+pub spec fn App.is_same_game(self, other: App) -> Bool {
+  identical(self, App { ..other, overlay: @overlay })
+}
+
 pub fn App.new(seed: Int) -> App {
   claim result.seed.open() == seed and result.round_number == 1 and result.is_freshly_dealt()
 
@@ -170,6 +175,9 @@ pub fn App.closing_scores(self) -> List<Score> {
     result.size == earlier_rounds
   }
 
+  // The bank, which the score box shows, lacks only a round that's waiting for its dice.
+  claim if @is_round_pending() { result[..result.size - 1] == @scores } else { result == @scores }
+
   if @phase is :trading | :revealing(_) and score_of(@round) is some(unbanked) {
     @scores + [unbanked]
   } else {
@@ -177,8 +185,17 @@ pub fn App.closing_scores(self) -> List<Score> {
   }
 }
 
+pub proof fn no_overlay_changes_the_closing_score(app: App, overlay: Overlay?) {
+  claim if app.closing_scores() returns one
+      and App { ..app, overlay }.closing_scores() returns other {
+    one == other
+  }
+}
+
 // Whether this round counts already, but isn't in the bank until its last die turns.
 pub fn App.is_round_pending(self) -> Bool {
+  claim result == (@round.book.entries.size == 30 and @scores.size < @round_number)
+
   @phase is :trading | :revealing(_) and @round.book.entries.size == deal.visit_count
 }
 

@@ -114,8 +114,24 @@ fn quit_question(edit app: App) {
   })
 }
 
+fn score_key(edit app: App) {
+  claim app.is_same_game(old app)
+
+  if is_pressed(:char('s'), help: "score") { app.overlay = :score }
+}
+
 // It shows the bank, since the closing score would give this round away before its dice turn.
 fn score_box(edit app: App) {
+  // None of its keys changes anything but what covers the game.
+  claim app.is_same_game(old app)
+
+  // It has every round in the bank. Until the last die turns, those are the earlier rounds alone.
+  claim before score_view.show(scores, is_round_pending) {
+    scores == old app.scores
+      and is_round_pending == (old app).is_round_pending()
+      and if old app.phase is :trading | :revealing(_) { scores.size == old app.round_number - 1 }
+  }
+
   ui.dialog("score", "Score so far", gap: 1, () => {
     ui.column(() => score_view.show(app.scores, app.is_round_pending()))
     if is_pressed(:char(' '), help: "close") or is_pressed(:char('s')) or is_pressed(:escape) {
@@ -135,7 +151,7 @@ fn game(edit app: App) {
     :replay(step) => replay(edit app, step)
   }
 
-  if is_pressed(:char('s'), help: "score") { app.overlay = :score }
+  score_key(edit app)
   if is_pressed(:char('?'), help: "help") { app.overlay = :help }
 }
 
