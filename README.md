@@ -39,16 +39,19 @@ It needs a terminal of at least 80 by 24.
 | r | Open or close the replay. Left, Right, Home and End move through it |
 | m | Replay your costliest mistake, and then the next costliest |
 | Enter | Start the next round, from the results |
+| s | Show your score so far, in a box over the game. s, Space or Esc closes it |
 | ?, q | Help, quit |
 
 Caps Lock makes no difference. When you leave, it prints your score and the seed, and then Expected, luck and the mistakes if any round counts. A round counts from its bell, whether or not you stay for the dice.
 
+The score box has the same figures, except from a round's bell until its last die has turned. It then leaves that round out, and says so, so as not to give the dice away.
+
 It has two limits:
 - Someone who searches the seeds with a program can find the dice, from the names and the order of the first hour. A fresh seed has only nine digits, so that takes minutes.
-- Alt-Y is read as Esc and then y, since a terminal sends both alike. So it closes the help or the question about quitting, and then accepts the offer.
+- Alt-Y is read as Esc and then y, since a terminal sends both alike. So it closes the help, the score box or the question about quitting, and then accepts the offer.
 
 ## What's proved
-These hold for every call that returns. They're about the game's state and four of its keys, and apart from the Bank they say nothing of what's drawn.
+These hold for every call that returns. They're about the game's state and some of its keys, and apart from the Bank and the score box they say nothing of what's drawn.
 - The dice, and who saw which, never change during a round. There's a new deal only after the results. It follows from the seed and the round's number alone, and starts with no trades or guesses.
 - The customers, their moods and their order are drawn without looking at the dice, from the random numbers that come after the roll. That those numbers are unrelated to the dice is only tested.
 - Given the same public record, a customer makes the same offer whatever the dice that they haven't seen, and whoever the other customers really are.
@@ -60,6 +63,8 @@ These hold for every call that returns. They're about the game's state and four 
 - The mistake that's picked as the worst is the costliest, and the earliest among equals. The next is picked in the same order, with none skipped. That m goes to them, and from the last to the first, is only tested.
 - The bank keeps each round's profit, Expected and mistakes once, from its results on, and never changes an earlier one. Until the last die turns, the amount that's formatted for the Bank is the total of the earlier rounds, and the header can't reach the dice at all. Drawing it, and the amount from then on, are only tested.
 - The closing score is made of those figures for every round whose bell has rung, once each, and no other. That their sums are printed, however you leave, is only tested.
+- The score box is given exactly the rounds of the closing score, less one that's between its bell and its last die. The figures that it formats are their sums, and its Expected and luck add up to exactly its profit. Wording and drawing them are only tested.
+- s and the box's own keys change nothing but what covers the game, and that makes no difference to the closing score. That the game's keys and dice wait behind the box is only tested.
 - An answer records exactly the offer that was waiting, and nothing in the round rewrites it. A pass gains and loses nothing.
 - Each y or n that a screen takes is answered. In no round does a screen undo that answer, an earlier one or a profit in the bank, even by putting back an earlier copy of the whole game.
 - An insider only offers a price that they expect to win on. A forced customer always offers their own side, at a price that's better for you than 21.
@@ -79,11 +84,11 @@ These are still open. The tests below would catch them only on the screens and i
 Ranges, overflow, and that no screen asks for the outcome before the reveal, are checked at run time. So a screen that asked early would panic, and show nothing of it.
 
 ## What's only tested
-- That the screen gives nothing away before the reveal. Over three rounds of random keys, from round 1, 4 or 999, each screen has to match that of a game with the same offers, but another seed, other dice and other motives.
+- That the screen gives nothing away before the reveal. Over three rounds of random keys, from round 1, 4 or 999, each screen has to match that of a game with the same offers and earlier scores, but another seed, other dice and other motives.
 - That the figures on the screen are the right ones. A test player copies the offers off the screen into its own ledger, and checks the header, desk, board, tape, results and replay, with its reasons, against it, over three rounds from round 1, 4 or 999. "Accepting everything" is checked by playing the deal that way. The ledger takes just the odds from the game, and works out the other measures and the order of m itself.
 - That the odds are right. At 38 offers, they're compared with a slow model that tries every roll, peek and seating. The chances that they start from are compared with 100,000 real deals.
 - That the odds are honest. Seven robots play 2,000 rounds each, and their luck has to average within three standard errors of zero. Customers also have to be insiders about as often as their chance says.
-- That the game stands still behind the help, the question about quitting, and a terminal that's too small.
+- That the game stands still behind the help, the score box, the question about quitting, and a terminal that's too small.
 - That each capital does what its small letter does, on every screen.
 - The other keys, the wording, the layout, and the choice of a fresh seed.
 - The lines that are printed at the end, after q, Ctrl-C and four signals, from each phase of a round.
