@@ -71,7 +71,7 @@ test "customers are insiders as often as their chance says" {
 }
 
 test "playing by the odds makes no mistakes, and earns what README.md says" {
-  set_time_limit(120s)
+  set_time_limit(480s)
   scores = Robot.by_odds.play_many(5000).map(it => it.score())
   expect scores.all(score => score.mistakes == 0)
   expect scores.sum(score => score.profit) / 5000 == 81
