@@ -51,37 +51,51 @@ It has two limits:
 - Alt-Y is read as Esc and then y, since a terminal sends both alike. So it closes the help, the score box or the question about quitting, and then accepts the offer.
 
 ## What's proved
-These hold for every call that returns. They're about the game's state and some of its keys, and apart from the Bank and the score box they say nothing of what's drawn.
+The proofs are about the game's state and its sums. What's drawn or printed is only tested, and that includes putting the right figure beside each word.
+
+**The deal and the customers**
 - The dice, and who saw which, never change during a round. There's a new deal only after the results. It follows from the seed and the round's number alone, and starts with no trades or guesses.
 - The customers, their moods and their order are drawn without looking at the dice, from the random numbers that come after the roll. That those numbers are unrelated to the dice is only tested.
 - Given the same public record, a customer makes the same offer whatever the dice that they haven't seen, and whoever the other customers really are.
-- Your profit is exactly the sum of each trade's gain or loss against the true total. So are the earnings from each customer and each kind, and the three kinds add up to the profit.
-- Your position is the lots that you bought less those that you sold.
-- An answer's verdict depends only on it, its offer, and the offers and answers before it. The dice, who was really who, your guesses and later offers make no difference. That the odds are right is only tested.
-- Given the fair values, each worth, mistake and cost, and Expected, are as the table above defines them. Expected and Luck add up to exactly the profit, for a round or for several.
-- The game holds no verdicts or score for a round until its last die has turned.
-- The mistake that's picked as the worst is the costliest, and the earliest among equals. The next is picked in the same order, with none skipped. That m goes to them, and from the last to the first, is only tested.
-- The bank keeps each round's profit, Expected and mistakes once, from its results on, and never changes an earlier one. Until the last die turns, the amount that's formatted for the Bank is the total of the earlier rounds, and the header can't reach the dice at all. Drawing it, and the amount from then on, are only tested.
-- The closing score is made of those figures for every round whose bell has rung, once each, and no other. That their sums are printed, however you leave, is only tested.
-- The score box is given exactly the rounds of the closing score, less one that's between its bell and its last die. The figures that it formats are their sums, and its Expected and luck add up to exactly its profit. Wording and drawing them are only tested.
-- s and the box's own keys change nothing but what covers the game, and that makes no difference to the closing score. That the game's keys and dice wait behind the box is only tested.
-- An answer records exactly the offer that was waiting, and nothing in the round rewrites it. A pass gains and loses nothing.
-- Each y or n that a screen takes is answered. In no round does a screen undo that answer, an earlier one or a profit in the bank, even by putting back an earlier copy of the whole game.
 - An insider only offers a price that they expect to win on. A forced customer always offers their own side, at a price that's better for you than 21.
-- A round gives out its outcome only once all thirty offers have been answered.
+- Until the reveal, a screen can get nothing from the seed or the deal but names and offers. The reveal can't start until all thirty offers have been answered.
+
+**Your trades**
+- An answer records exactly the offer that was waiting, and is never changed or undone. A pass gains and loses nothing.
+- Your position is the lots that you bought less those that you sold.
+- Your profit is exactly the sum of each trade's gain or loss against the true total. So are the earnings from each customer and each kind, and the three kinds add up to the profit.
+
+**Skill or luck**
+- An answer is judged only by its own offer, and the offers and answers before it. The dice, who was really who, your guesses and later offers make no difference. That the odds are right is only tested.
+- Given the fair values, each worth, mistake and cost, and Expected, are as the table above defines them. Expected and Luck add up to exactly the profit, for a round or for several.
+- The game holds none of these measures for a round until its last die has turned. A screen can't call for the odds or the closing score to get them sooner.
+- Mistakes are ranked from the costliest, with the earliest first among equals, and none is skipped. That m goes through them, and from the last to the first, is only tested.
+
+**Your score**
+- The bank keeps each round's profit, Expected and mistakes once, from its results on, and never changes an earlier one.
+- Until the last die turns, the Bank at the top of the screen adds up just the earlier rounds. Its amount from then on is only tested.
+- The closing score counts every round whose bell has rung, once each, and no other.
+- The score box adds up the same rounds, less one that's between its bell and its last die. In those sums too, Expected and luck make exactly the profit.
+
+**The keys**
+
+Each of these is proved of the code that handles that key. That the key always reaches that code, and that no other code answers an offer, starts the reveal or changes the game behind the score box, is only tested.
+- The desk accepts an offer only on y or Y, and passes one only on n or N. Each of those keys that it takes is answered.
+- The desk asks for the reveal only on Space.
 - A guess steps through the kinds in the same order whoever the customer is, and changes nothing else. Once the dice start to turn, the guesses are fixed and trading can't reopen.
-- Only y or Y accepts an offer, only n or N passes one, and only Space starts the reveal. That they always do is only tested.
-- Before the bell, q never quits a round in which you've traded unless the question about that is already open, whatever the terminal's size. That it quits at once after the bell is only tested.
+- Opening or closing the score box changes nothing else in the game, or in the closing score.
+- Before the bell, q never quits a round in which you've traded without asking first, whatever the terminal's size. That it quits at once after the bell is only tested.
 
-The compiler also keeps the seed and the deal from the screens, in every round and through any method that's added. A screen can reach them in only four ways: a customer's name, the offer that's waiting, the outcome once the reveal has started, and starting the next round. It can't read the closing score or deal a round itself (see package.stet), or call for the odds except by turning the last die. Nor can it answer an offer or start the reveal without the key, even in a copy of the game.
+**What the proofs leave open**
 
-These are still open. The tests below would catch them only on the screens and in the rounds that they play.
-- Code that rightly holds a secret could pass it on some other way. The dealer could hide a motive in a customer's name, or main could draw the seed.
-- Once the reveal has started, a screen has the whole outcome, and could show a die before its turn. It could also finish the reveal in a copy of the game, and show its verdicts.
-- A screen could stop listening for a key. It could also undo a key other than y or n in the instant that it's pressed, which comes to the same thing.
-- Between one key and the next, the game is kept by the terminal library, and afterwards by main. Neither is proved to leave it alone. The library does undo a key if the screen panics on it.
+A later change could do any of these and still be proved. The tests below would catch it only on the screens and in the rounds that they play.
+- Code that rightly holds a secret could pass it on. The dealer could hide a motive in a customer's name, or main could draw the seed.
+- The game could play ahead in a copy of the round, and give a screen the offers that are still to come.
+- Once the reveal has started, a screen could show a die before its turn. It could also finish the reveal in a copy of the game, and show the measures early.
+- A screen could ignore a key, or at once undo one other than y or n.
+- The terminal library could change the game between keys, or main could after the last one.
 
-Ranges, overflow, and that no screen asks for the outcome before the reveal, are checked at run time. So a screen that asked early would panic, and show nothing of it.
+Ranges, overflow, and that no screen asks for the dice before the reveal, are checked as the game runs. If a check fails, the screen panics and shows nothing secret, and the terminal library undoes that key. It isn't proved that this never happens.
 
 ## What's only tested
 - That the screen gives nothing away before the reveal. Over three rounds of random keys, from round 1, 4 or 999, each screen has to match that of a game with the same offers and earlier scores, but another seed, other dice and other motives.
