@@ -54,6 +54,12 @@ pub fn squeezed(screen: Str) -> Text {
   screen.lines().map(row => row.words().list().join(" ")).join("\n")
 }
 
+// The replay's reason for an offer is in rows 6 and 7 and columns 2 to 42.
+pub fn reason_on(screen: Str) -> Text {
+  rows = screen.lines()[6..8].map(row => row.char_list()[2..43].map(it => "{it}").join(""))
+  squeezed(rows.join(" "))
+}
+
 // Someone who plays the whole game by its keys, with no terminal.
 pub data Player { app: App, session: ui.Session }
 

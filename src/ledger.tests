@@ -5,7 +5,7 @@ import random
 import ./book { Entry, Offer }
 import ./customer { Kind, Motive }
 import ./deal { Deal }
-import ./helpers { Answers, Player, played, squeezed }
+import ./helpers { Answers, Player, played, reason_on, squeezed }
 import ./odds { Odds, odds_at }
 
 // `bought` is from the player's side, and is negative for a sale.
@@ -220,10 +220,8 @@ fn check_score(screen: Str, notes: [Note], judged: [Judgment], total: Int) {
   }
 }
 
-// The replay's reason for an offer is in rows 6 and 7 and columns 2 to 42.
 fn check_reason(screen: Str, earlier: [Note], latest: Note, motive: Motive, dealt: Deal) {
-  rows = screen.lines()[6..8].map(row => row.char_list()[2..43].map(it => "{it}").join(""))
-  reason = squeezed(rows.join(" "))
+  reason = reason_on(screen)
   own = earlier.filter(note => note.name == latest.name)
   match motive {
     :insider(_) => {

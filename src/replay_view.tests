@@ -1,5 +1,5 @@
 import ./board_view
-import ./helpers { drawn, low_round }
+import ./helpers { Player, drawn, low_round, reason_on }
 import ./verdict { judge }
 
 // The player accepts the first hour's offers, and no others.
@@ -54,4 +54,61 @@ test "the board and the earnings stop at the step that's shown" {
   shown = replay_at(1)
   expect shown.contains("2 Boris forced ✓B2@22! +12 │") and shown.contains("3 Cleo follower 0 │")
   expect shown.contains("insider -9 forced +12 follower 0 in all +3")
+}
+
+// Each step's screen, in the whole game.
+fn replay_screens(seed: Int, answers: Str) -> List<Text> {
+  var player = Player.new(seed)
+  _ = player.press("{answers}  ")
+  List.filled_by(30, step => player.press(if step == 0 { "r" } else { "\x1b[C" }))
+}
+
+const wanted_more: Text = "You had traded, so they wanted more."
+const past_two: Text = "Past two trades, only moods move them."
+const worth_paying: Text = "That was worth paying to trade on."
+
+// Each offer has its step, counted from 1, its lots and the end of its reason.
+fn check_insider(screens: [Text], name: Str, offers: [(Int, Int, Text)]) {
+  for (step, lots, ending) in offers {
+    screen = screens[step - 1]
+    expect ["BUY", "SELL"].any(side => screen.contains("{name}, insider: {side} {lots} at "))
+    expect reason_on(screen).ends_with(". {ending}")
+  }
+}
+
+test "an insider wanted more only after the first two trades, and only if the offer grew" {
+  screens = replay_screens(4, "y".repeat(30))
+  for step in [6, 7, 13, 19, 26] {
+    expect reason_on(screens[step - 1]).starts_with("Saw the dice above, and expected 18. ")
+  }
+
+  check_insider(screens, "Hugo", [
+    (6, 2, worth_paying),
+    (7, 3, wanted_more),
+    (13, 5, wanted_more),
+    (19, 4, past_two),
+    (26, 5, past_two),
+  ])
+  check_insider(screens, "Samir", [
+    (4, 3, worth_paying),
+    (8, 3, worth_paying),
+    (14, 5, wanted_more),
+    (24, 5, past_two),
+    (27, 5, past_two),
+  ])
+}
+
+test "an insider's offer after a pass isn't put down to an earlier trade" {
+  check_insider(replay_screens(4, "y".repeat(6) + "n".repeat(24)), "Hugo", [
+    (7, 3, wanted_more),
+    (13, 4, worth_paying),
+    (19, 3, worth_paying),
+    (26, 4, worth_paying),
+  ])
+}
+
+test "an insider's reason counts their trades, and not their visits" {
+  screens = replay_screens(4, "nnnnnnyyyyyynnnnnnyyyyyynnnnnn")
+  check_insider(screens, "Hugo", [(26, 5, wanted_more)])
+  check_insider(screens, "Mabel", [(25, 5, worth_paying)])
 }
