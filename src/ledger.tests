@@ -223,12 +223,25 @@ fn check_score(screen: Str, notes: [Note], judged: [Judgment], total: Int) {
 fn check_reason(screen: Str, earlier: [Note], latest: Note, motive: Motive, dealt: Deal) {
   reason = reason_on(screen)
   own = earlier.filter(note => note.name == latest.name)
+
+  // Whoever the customer is, the replay mustn't contradict the sizes that the player saw.
+  has_grown = own.last() is some(previous) and latest.bought.abs() > previous.bought.abs()
+  expect has_grown or not reason.contains("wanted more")
+
   match motive {
     :insider(_) => {
-      is_keen = (estimate(motive, dealt) - 21.0).abs() >= 2.0
-      expect reason.contains("expected {estimate(motive, dealt)}. ")
-      expect reason.contains("too near 21") != is_keen
-      expect reason.contains("You had traded") == (is_keen and not trades(own).is_empty())
+      expected = estimate(motive, dealt)
+      ending = if (expected - 21.0).abs() < 2.0 {
+        "That was too near 21 to press."
+      } else {
+        match (own.last()?.is_accepted, trades(own).size) {
+          (some(true), 1 | 2) if has_grown => "You had traded, so they wanted more."
+          (some(true), 3 | 4) => "Past two trades, only moods move them."
+          else => "That was worth paying to trade on."
+        }
+      }
+
+      expect reason == "Saw the dice above, and expected {expected}. {ending}"
     }
     :forced(_) => {
       var passes = 0
