@@ -19,10 +19,12 @@ Should "Score so far" count a round between its bell and its last die? The ticke
 13. The odds are honest: over many rounds, luck averages about zero for any way of playing that sees only the screen.
 14. No screen shows this round's measures until its last die has turned.
 15. Looking at my score changes nothing in the game, or in what's printed when I leave.
+16. The replay never says that a customer wanted more unless that offer has more lots than their previous one.
 
 ## Other rules
 - A customer's needs include a mood for each hour: a point more on the price, a lot more, and a side to take when nothing else decides it. Moods are dealt before the round, without regard to the dice.
 - An insider values each die that they haven't seen at 3.5. They come back a lot bigger after each of their first two trades, but only if their estimate is at least 2 from 21.
+- The replay's reason for such an insider ends "You had traded, so they wanted more." if their previous offer was their first or second trade, and this one has more lots. If it was their third or fourth trade, it ends "Past two trades, only moods move them." Otherwise it ends "That was worth paying to trade on."
 - A forced customer offers their side at every visit, and the player may refuse them all day. They add a lot after a pass, and a point for each of up to two passes in a row. A trade resets both.
 - A follower acts on the public record and their mood alone. They weigh the last three offers by other customers, by their lots, whether or not they were accepted.
 - The sixth customer is an insider in half of all rounds, and forced or a follower in a quarter each. Two insiders may have seen the same die.

@@ -5,6 +5,9 @@ import ./dice { Glimpse, Lean, Peek, dice_count, lean_of, par }
 // How many of the others' latest offers a follower looks at.
 pub const crowd_size = 3
 
+// A keen insider comes back bigger after only this many trades.
+pub const growing_trades = 2
+
 pub type Kind = insider | forced | follower
 
 pub type UsualLots = Int where 1 <= it <= 3
@@ -69,12 +72,12 @@ pub fn Reason.offer(self, mood: Mood) -> Offer {
 pub fn is_strong(lean: Lean) -> Bool { lean.abs() >= 4 }
 
 // The better their dice, the keener they are, but they stop short of their own estimate. With
-// strong dice they come back bigger after a trade.
+// strong dice they come back bigger after each of their first trades.
 fn insider_offer(lean: Lean, trades: Size, mood: Mood) -> Offer {
   edge = lean.abs() / 2
   most_to_give_up = lean.abs().ceil_div(2) - 1
   eagerness = min(1 + edge / 4 + mood.extra_eagerness, most_to_give_up)
-  greed = if is_strong(lean) { min(trades, 2) } else { 0 }
+  greed = if is_strong(lean) { min(trades, growing_trades) } else { 0 }
   side = side_toward(lean, mood)
   Offer { side, lots: 1 + edge / 2 + greed + mood.extra_lots, price: par + side.sign * eagerness }
 }

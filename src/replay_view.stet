@@ -1,8 +1,10 @@
 // One step of the replay: an offer, why it was made, what came of it, and what the odds were.
 import extra/term_ui as ui
 import extra/tui { Run }
-import ./customer { Kind, Reason, is_strong }
+import ./book { Entry }
+import ./customer { Kind, Reason, growing_trades, is_strong }
 import ./deal { Step, visit_count }
+import ./dice { Lean }
 import ./look {
   bold, box, dim, estimate, kind_label, line, mistake_mark, money, money_in_tenths, plain, terms,
   time_of_visit,
@@ -11,7 +13,7 @@ import ./outcome { Outcome }
 import ./verdict { Verdict }
 
 pub fn show(outcome: Outcome, step: Step, verdict: Verdict) {
-  entry = outcome.book.entries[step]
+  (earlier, entry) = (outcome.book.entries[..step], outcome.book.entries[step])
   box("{time_of_visit(step)} · Replay {step + 1} of {visit_count}", () => {
     name = bold(outcome.deal.customers[entry.seat].name)
     line([
@@ -21,7 +23,7 @@ pub fn show(outcome: Outcome, step: Step, verdict: Verdict) {
       plain(": "),
       terms(entry.offer),
     ])
-    ui.text(explanation(outcome.deal.next_reason(outcome.book.entries[..step])))
+    ui.text(explanation(outcome.deal.next_reason(earlier), earlier, entry))
     ui.spacer()
 
     offer = entry.offer
@@ -59,18 +61,11 @@ pub fn running_totals(outcome: Outcome, step: Step) {
 }
 
 // Each has to fit on two lines of the panel.
-fn explanation(reason: Reason) -> Text {
+fn explanation(reason: Reason, earlier: [Entry], entry: Entry) -> Text {
   match reason {
     :knows(lean, trades) => {
-      plan = if not is_strong(lean) {
-        "That was too near 21 to press."
-      } else if trades > 0 {
-        "You had traded, so they wanted more."
-      } else {
-        "That was worth paying to trade on."
-      }
-
-      "Saw the dice above, and expected {estimate(lean)}. {plan}"
+      plan = insider_plan(lean, trades, earlier, entry)
+      "Saw the dice above, and expected {estimate(lean)}. {plan.words}"
     }
     :must(need, passes) => {
       pressure = if passes == 0 {
@@ -88,4 +83,28 @@ fn explanation(reason: Reason) -> Text {
       "Saw no dice, and joined the {crowd}, who led the others' latest offers by {lead}."
     }
   }
+}
+
+table Plan     | words: Str {
+  too_near     | "That was too near 21 to press."
+  wanted_more  | "You had traded, so they wanted more."
+  done_growing | "Past two trades, only moods move them."
+  worth_paying | "That was worth paying to trade on."
+}
+
+fn insider_plan(lean: Lean, trades: Size, earlier: [Entry], entry: Entry) -> Plan {
+  // Nobody is said to want more unless the player took their last offer, and this one is bigger.
+  claim if result is :wanted_more {
+    earlier.filter(it => it.seat == entry.seat).last() is some(last)
+      and last.is_accepted
+      and entry.offer.lots > last.offer.lots
+  }
+
+  if not is_strong(lean) { return :too_near }
+  previous = earlier.last_where(it => it.seat == entry.seat) else return :worth_paying
+  if not previous.is_accepted { return :worth_paying }
+  if trades > growing_trades { return :done_growing }
+
+  // A change of mood can cancel the lot that a trade adds.
+  if entry.offer.lots > previous.offer.lots { :wanted_more } else { :worth_paying }
 }

@@ -22,22 +22,27 @@ test "a trade is explained, with its sum" {
   expect replay_at(6).contains("You had traded")
 }
 
+fn bid(lots: book.Lots, is_accepted: Bool = true) -> Entry {
+  Entry { seat: 0, offer: book.Offer { side: :buy, lots, price: 22 }, is_accepted }
+}
+
 test "each of the other reasons is put into words" {
   expect replay_at(0).contains("worth paying")
   expect replay_at(8).contains("joined the buyers, who")
   expect replay_at(4).contains("had to sell") and not replay_at(4).contains("Pushed")
-  expect explanation(:follows(0)).contains("went by a hunch")
+  expect explanation(:follows(0), [], bid(1)).contains("went by a hunch")
 }
 
 test "the longest explanations fit on two lines" {
   reason: Reason = each(
-    :knows(each(-19, 3, 19), each(0, 4)),
+    :knows(each(-19, 3, 19), each(0, 2, 4)),
     :must(customer.Need { side: each(:buy, :sell), lots: 3 }, 4),
     :follows(each(-27, 0, 27)),
   )
 
+  words = explanation(reason, [bid(1, is_accepted: each(true, false))], bid(2))
   shown = drawn((edit provider) => with ui.View = edit provider {
-    ui.row(() => ui.text(explanation(reason), width: :fixed(41)))
+    ui.row(() => ui.text(words, width: :fixed(41)))
   })
 
   expect shown.trim().lines().size == 2
