@@ -1,5 +1,5 @@
 import ./board_view
-import ./helpers { Player, drawn, low_round, reason_on }
+import ./helpers { Player, drawn, low_round, reason_on, squeezed }
 import ./verdict { judge }
 
 // The player accepts the first hour's offers, and no others.
@@ -116,4 +116,25 @@ test "an insider's reason counts their trades, and not their visits" {
   screens = replay_screens(4, "nnnnnnyyyyyynnnnnnyyyyyynnnnnn")
   check_insider(screens, "Hugo", [(26, 5, wanted_more)])
   check_insider(screens, "Mabel", [(25, 5, worth_paying)])
+}
+
+// The words of this customer's row on the board, from their name to what they made.
+fn board_row(screen: Str, name: Str) -> Text {
+  row = screen.lines()[15..21].first_where(it => it.contains(" {name} "))
+    else panic("{name} isn't on {screen}")
+  squeezed(row[(row.find_bytes(name) else 0)..].trim_suffix("│"))
+}
+
+test "a mistake's mark is apart from the next offer" {
+  screens = replay_screens(0, "n".repeat(30))
+  expect board_row(screens[29], "Vera").ends_with(" ·S4@17!!!!✗ ·S4@17!!!!✗ 0")
+  expect reason_on(screens[29])
+    == "Saw the dice above, and expected 20.5. That was too near 21 to press."
+}
+
+test "a row of the longest offers keeps them apart, and apart from what they made" {
+  screen = replay_screens(10646855, "y".repeat(30))[29]
+  expect board_row(screen, "Mabel").ends_with(" ✓S9@17!!!!✗ -495")
+  expect board_row(screen, "Jonas")
+    == "Jonas insider ✓S7@17!!!!✗ ✓S8@17!!!!✗ ✓S8@17!!!!✗ ✓S9@17!!!!✗ ✓S9@18!!!✗ -460"
 }
