@@ -81,14 +81,27 @@ fn cells(notes: [Note]) -> Text {
   notes.map(note => "{if note.is_accepted { "✓" } else { "·" }}{note.cell()} ").join("")
 }
 
-fn judged_cells(name: Str, notes: [Note], judged: [Judgment]) -> Text {
-  var row = ""
+fn judged_cells(name: Str, notes: [Note], judged: [Judgment]) -> List<Text> {
+  var row = List<Text>()
   for at, note in notes {
     mark = if judged[at].cost is none { "" } else { "✗" }
-    if note.name == name { row.add("{cells([note]).trim()}{mark}".pad_end(11)) }
+    if note.name == name { row.push("{cells([note]).trim()}{mark}") }
   }
 
   row
+}
+
+fn column_of(row: Str, text: Str) -> Int { row.cut_text(text).0.char_count() }
+
+// The replay's board has its heading in row 14. Each offer is a word of its own, with its side
+// under the start of its hour.
+fn check_replay_row(screen: Str, seat: Int, who: Str, offers: [Text], made: Str) {
+  (heading, row) = (screen.lines()[14], screen.lines()[15 + seat])
+  expect squeezed(row) == "│ {seat + 1} {who} {offers.map(it => "{it} ").join("")}{made} │"
+  for hour, offer in offers {
+    start = column_of(heading, "{11 + hour}:00") - 1
+    expect row.char_list()[start..].map(it => "{it}").join("").starts_with("{offer} ")
+  }
 }
 
 fn check_header(screen: Str, position: Int, round_number: Int, bank: Int) {
@@ -283,9 +296,8 @@ fn check_replay(screen: Str, notes: [Note], judged: [Judgment], dealt: Deal) {
   for seat, person in dealt.customers {
     (name, kind) = (person.name, person.motive.kind().name)
     own = notes.filter(note => note.name == name)
-    made = signed(profit(own, total)).pad_start(4)
-    row = "│ {seat + 1} {name} {kind} {judged_cells(name, notes, judged).pad_end(55)}{made} │"
-    expect shown.contains(squeezed(row))
+    made = signed(profit(own, total))
+    check_replay_row(screen, seat, "{name} {kind}", judged_cells(name, notes, judged), made)
     expect shown.contains("│ {name}, {kind}: {latest.terms()} │") == (name == latest.name)
     if name == latest.name {
       check_reason(screen, notes[..notes.size - 1], latest, person.motive, dealt)
