@@ -35,6 +35,7 @@ Should "Score so far" count a round between its bell and its last die? The ticke
 - An offer's worth is what accepting it would gain at its rounded fair value. Accepting a worth of -1.0 or less is a mistake, and so is passing one of +1.0 or more. Its cost is that worth without its sign.
 - Expected is the sum of the worths that were accepted, and Luck is the profit less Expected.
 - The results give Expected, Luck, and the number and cost of the mistakes. Each step of the replay gives the fair value, the insider chance, the worth and any mistake's cost, and its board puts a ✗ after each mistake so far. Amounts have one decimal, and worth, Expected and Luck have a sign unless they're 0.0.
+- The replay's board has each offer under its hour, written as it was during trading. To make room for the ✗ and a space, it has no sides and no seat numbers.
 - On the results, or at a step that isn't a mistake, m opens the replay at the costliest mistake. At a mistake it goes to the next costliest, and from the last back to the first. Equal costs go in the order of their offers. With no mistakes, and on other screens, m does nothing and isn't listed.
 - If any round counts, a second closing line adds up Expected, Luck and the mistakes of the rounds that do.
 - s opens "Score so far" over any phase of a round, and is listed there as "s score". It does nothing in the help, at the question about quitting or in a terminal that's too small.

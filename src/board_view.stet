@@ -1,4 +1,5 @@
 // The board: a row for each customer, with every offer that they've made.
+import extra/term_ui as ui
 import extra/tui { Run, Style }
 import ./app { Guesses }
 import ./book { Entry, Seat, seat_count }
@@ -14,8 +15,9 @@ import ./verdict { Verdict }
 // A heading, the customers and the border.
 pub const height = seat_count + 3
 
-// The longest offer leaves just room for a mistake's mark.
+// A cell has room for the longest offer and a space. In the replay, it has a mistake's mark too.
 const cell_width = 11
+const replay_cell_width = cell_width + 1
 
 data Cell { offer: Run, is_mistake: Bool = false }
 
@@ -23,7 +25,7 @@ pub fn show(current: Round, guesses: Guesses) {
   record = current.book.entries
   waiting = current.visit()
   box("Board", height: :fixed(height), () => {
-    heading("Guess", "Net")
+    heading("  Who", "Guess", "Net", cell_width)
     for seat in 0..seat_count {
       own = record.filter(entry => entry.seat == seat)
       var cells = own.map(entry => Cell { offer: answered_offer(entry) })
@@ -34,17 +36,18 @@ pub fn show(current: Round, guesses: Guesses) {
       net = own
         .filter(entry => entry.is_accepted)
         .sum(entry => entry.offer.side.sign * entry.offer.lots)
-      who = name_label(seat, current.name(seat), waiting?.seat == seat)
-      row(who, guess_label(guesses[seat]), cells, plain(signed(net).pad_start(4)))
+      who = name_label("{seat + 1} {current.name(seat)}".pad_end(8), waiting?.seat == seat)
+      row(who, guess_label(guesses[seat]), cells, plain(signed(net).pad_start(4)), cell_width)
     }
   })
 }
 
-// The board as it stood just after this step, with what the player couldn't see then.
+// The board as it stood just after this step, with what the player couldn't see then. Its wider
+// cells take the room of the box's sides and the seats' numbers.
 pub fn show_replay(outcome: Outcome, step: Step, verdicts: [Verdict]) {
   latest = outcome.book.entries[step]
-  box("Board · {mistake_mark.text} marks a mistake", height: :fixed(height), () => {
-    heading("Was", "Made")
+  between_rules("Board · {mistake_mark.text} marks a mistake", () => {
+    heading(" Who", "Was", "Made", replay_cell_width)
     for seat, person in outcome.deal.customers {
       earlier = verdicts[..step].filter(verdict => verdict.entry.seat == seat)
       var cells = earlier.map(verdict => judged_cell(verdict))
@@ -52,9 +55,9 @@ pub fn show_replay(outcome: Outcome, step: Step, verdicts: [Verdict]) {
         cells.push(judged_cell(verdicts[step], is_highlighted: true))
       }
 
-      who = name_label(seat, person.name, latest.seat == seat)
+      who = name_label(" {person.name}".pad_end(7), latest.seat == seat)
       earned = money(outcome.earned_from_seat(seat, step + 1), 4)
-      row(who, kind_label(person.motive.kind()), cells, earned)
+      row(who, kind_label(person.motive.kind()), cells, earned, replay_cell_width)
     }
   })
 }
@@ -63,25 +66,36 @@ pub fn legend() {
   line([dim("  S3@19 sell 3 at 19  B buy  ! eagerness  ✓ traded  · passed  Net their lots")])
 }
 
-fn heading(kind: Str, last: Str) {
-  hours =
-    List.filled_by(hour_count, hour => "  {time_of_visit(hour * seat_count)}".pad_end(cell_width))
-  line([dim("  Who   {kind.pad_end(8)}{hours.join("")}{last.pad_start(5)}")])
+fn between_rules(title: Str, children: fn()) {
+  ui.column(height: :fixed(height), () => {
+    ui.row(() => {
+      line([dim("─"), plain(" {title} ")])
+      ui.column(width: :fill, () => ui.separator())
+    })
+
+    children()
+    ui.separator()
+  })
 }
 
-fn name_label(seat: Seat, name: Str, is_at_desk: Bool) -> Run {
-  Run { text: "{seat + 1} {name}".pad_end(8), style: Style { bold: is_at_desk } }
+fn heading(who: Str, kind: Str, last: Str, width: Size) {
+  hours = List.filled_by(hour_count, hour => " {time_of_visit(hour * seat_count)}".pad_end(width))
+  line([dim("{who}   {kind.pad_end(8)} {hours.join("")}{last.pad_start(4)}")])
 }
 
-fn row(who: Run, kind: Run, cells: [Cell], last: Run) {
+fn name_label(text: Str, is_at_desk: Bool) -> Run {
+  Run { text, style: Style { bold: is_at_desk } }
+}
+
+fn row(who: Run, kind: Run, cells: [Cell], last: Run, width: Size) {
   var runs: List<Run> = [who, kind, plain(" ")]
   for cell in cells {
-    mark = if cell.is_mistake { mistake_mark } else { plain(" ") }
-    padding = " ".repeat(cell_width - 1 - cell.offer.text.char_count())
-    runs.extend([cell.offer, mark, plain(padding)])
+    mark = if cell.is_mistake { mistake_mark } else { plain("") }
+    padding = " ".repeat(width - 1 - cell.offer.text.char_count() - mark.text.char_count())
+    runs.extend([cell.offer, mark, plain(" {padding}")])
   }
 
-  line(runs + [plain(" ".repeat((hour_count - cells.size) * cell_width)), last])
+  line(runs + [plain(" ".repeat((hour_count - cells.size) * width)), last])
 }
 
 fn judged_cell(verdict: Verdict, is_highlighted: Bool = false) -> Cell {

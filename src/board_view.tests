@@ -27,5 +27,5 @@ test "the largest offers that can be dealt fit" {
     show_replay(outcome, 29, judge(outcome.book.entries))
   })
 
-  expect replayed.contains("✓B7@25!!!!✗✓B8@25!!!!✗✓B9@25!!!!✗✓B9@25!!!!✗✓B9@25!!!!✗-462 │")
+  expect replayed.contains("✓B7@25!!!!✗ ✓B8@25!!!!✗ ✓B9@25!!!!✗ ✓B9@25!!!!✗ ✓B9@25!!!!✗ -462\n")
 }

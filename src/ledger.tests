@@ -97,7 +97,7 @@ fn column_of(row: Str, text: Str) -> Int { row.cut_text(text).0.char_count() }
 // under the start of its hour.
 fn check_replay_row(screen: Str, seat: Int, who: Str, offers: [Text], made: Str) {
   (heading, row) = (screen.lines()[14], screen.lines()[15 + seat])
-  expect squeezed(row) == "│ {seat + 1} {who} {offers.map(it => "{it} ").join("")}{made} │"
+  expect squeezed(row) == "{who} {offers.map(it => "{it} ").join("")}{made}"
   for hour, offer in offers {
     start = column_of(heading, "{11 + hour}:00") - 1
     expect row.char_list()[start..].map(it => "{it}").join("").starts_with("{offer} ")

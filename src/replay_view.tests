@@ -57,7 +57,7 @@ test "a pass shows what it would have made, and earns nothing" {
 
 test "the board and the earnings stop at the step that's shown" {
   shown = replay_at(1)
-  expect shown.contains("2 Boris forced ✓B2@22! +12 │") and shown.contains("3 Cleo follower 0 │")
+  expect shown.contains("\nBoris forced ✓B2@22! +12\n") and shown.contains("\nCleo follower 0\n")
   expect shown.contains("insider -9 forced +12 follower 0 in all +3")
 }
 
@@ -118,11 +118,9 @@ test "an insider's reason counts their trades, and not their visits" {
   check_insider(screens, "Mabel", [(25, 5, worth_paying)])
 }
 
-// The words of this customer's row on the board, from their name to what they made.
 fn board_row(screen: Str, name: Str) -> Text {
-  row = screen.lines()[15..21].first_where(it => it.contains(" {name} "))
+  squeezed(screen).lines().first_where(row => row.starts_with("{name} "))
     else panic("{name} isn't on {screen}")
-  squeezed(row[(row.find_bytes(name) else 0)..].trim_suffix("│"))
 }
 
 test "a mistake's mark is apart from the next offer" {
