@@ -136,3 +136,8 @@ test "a row of the longest offers keeps them apart, and apart from what they mad
   expect board_row(screen, "Jonas")
     == "Jonas insider ✓S7@17!!!!✗ ✓S8@17!!!!✗ ✓S8@17!!!!✗ ✓S9@17!!!!✗ ✓S9@18!!!✗ -460"
 }
+
+test "running totals of four digits are apart from their labels" {
+  expect squeezed(replay_screens(10646855, "y".repeat(30))[29])
+    .contains("\nEarned so far insider -1420 forced -420 follower -247 in all -2087\n")
+}
