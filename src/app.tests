@@ -6,9 +6,15 @@ import ./customer
 import ./helpers { Answers, Player, low_deal }
 import ./view
 
+// A game at the start of this deal, with the help closed and nothing scored in earlier rounds.
+pub fn game_at(dealt: Deal, round_number: Int = 1) -> App {
+  scores = List.filled(round_number - 1, Score.new(0, []))
+  App { overlay: none, seed: hide(0), round_number, round: Round.new(dealt), scores }
+}
+
 // Every screen up to the bell, with its colors.
 fn screens(dealt: Deal, answers: [Bool]) -> List<List<List<tui.Run>>> {
-  var app = App { overlay: none, seed: hide(0), round: Round.new(dealt) }
+  var app = game_at(dealt)
   var session = ui.Session.new((80, 24))
   keys: List<Text> = [""] + answers.map(yes => Text(if yes { "y" } else { "n" }))
   keys.map(key => {

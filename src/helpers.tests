@@ -77,6 +77,11 @@ pub fn Player.new(seed: Int = 7, round_number: Int = 1) -> Player {
   player
 }
 
+// A player who is about to answer the first offer of this deal.
+pub fn Player.at_deal(dealt: Deal, round_number: Int = 1) -> Player {
+  Player { app: app.game_at(dealt, round_number), session: ui.Session.new((80, 24)) }
+}
+
 // Returns the text on the screen after these keys are typed.
 pub fn Player.press(edit self, keys: Str) -> Text {
   @session.send_keys(keys)

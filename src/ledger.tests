@@ -3,10 +3,11 @@
 // takes only the odds from the game, since src/odds.tests has a model of those.
 import random
 import ./book { Entry, Offer }
-import ./customer { Kind, Motive }
+import ./customer { Kind, Mood, Motive, Need }
 import ./deal { Deal }
-import ./helpers { Answers, Player, played, reason_on, squeezed }
+import ./helpers { Answers, Player, low_deal, played, reason_on, squeezed }
 import ./odds { Odds, odds_at }
+import ./round { Round }
 
 // `bought` is from the player's side, and is negative for a sale.
 type Note { name: Text, bought: Int, price: Int, is_accepted: Bool }
@@ -325,45 +326,56 @@ fn check_mistake_key(edit player: Player, judged: [Judgment]) {
   _ = player.press("r")
 }
 
-// Plays a round for each set of answers, and checks every screen on the way.
+// Plays a round, checks every screen on the way, and returns the new bank.
+fn check_round(
+  edit player: Player,
+  dealt: Deal,
+  answers: Answers,
+  round_number: Int,
+  bank: Int,
+) -> Int {
+  var notes = List<Note>(), screen = player.press("")
+  for is_accepted in answers {
+    offer = read_offer(screen, is_accepted) else panic("there's no offer on {screen}")
+    check_header(screen, held(notes), round_number, bank)
+    check_trading(screen, notes, offer, dealt)
+    notes.push(offer)
+    screen = player.press(if is_accepted { "y" } else { "n" })
+  }
+
+  _ = player.press(" ")
+  for turned in 0..6 {
+    check_header(screen, held(notes), round_number, bank)
+    check_trading(screen, notes, none, dealt)
+    check_dice(screen, turned, dealt)
+    player.session.advance(450ms)
+    screen = player.press("")
+  }
+
+  new_bank = bank + profit(notes, dealt.dice.sum())
+  header = "SELLING Round {round_number} Bank {signed(new_bank)}\n"
+  expect squeezed(screen).contains(header)
+  check_results(screen, notes, dealt)
+  judged = judgments(notes, dealt)
+  check_score(screen, notes, judged, dealt.dice.sum())
+  for step in 0..30 {
+    screen = player.press(if step == 0 { "r" } else { "\x1b[C" })
+    expect squeezed(screen).contains(header) and not screen.contains("…")
+    check_replay(screen, notes[..step + 1], judged, dealt)
+  }
+
+  _ = player.press("r")
+  check_mistake_key(edit player, judged)
+  _ = player.press("\r")
+  new_bank
+}
+
+// Plays a round for each set of answers.
 fn check_sitting(seed: Int, rounds: [Answers], first_round: Int = 1) {
   var player = Player.new(seed, first_round), bank = 0
   for done, answers in rounds {
     round_number = first_round + done
-    dealt = Deal.new(seed, round_number)
-    var notes = List<Note>(), screen = player.press("")
-    for is_accepted in answers {
-      offer = read_offer(screen, is_accepted) else panic("there's no offer on {screen}")
-      check_header(screen, held(notes), round_number, bank)
-      check_trading(screen, notes, offer, dealt)
-      notes.push(offer)
-      screen = player.press(if is_accepted { "y" } else { "n" })
-    }
-
-    _ = player.press(" ")
-    for turned in 0..6 {
-      check_header(screen, held(notes), round_number, bank)
-      check_trading(screen, notes, none, dealt)
-      check_dice(screen, turned, dealt)
-      player.session.advance(450ms)
-      screen = player.press("")
-    }
-
-    bank += profit(notes, dealt.dice.sum())
-    header = "SELLING Round {round_number} Bank {signed(bank)}\n"
-    expect squeezed(screen).contains(header)
-    check_results(screen, notes, dealt)
-    judged = judgments(notes, dealt)
-    check_score(screen, notes, judged, dealt.dice.sum())
-    for step in 0..30 {
-      screen = player.press(if step == 0 { "r" } else { "\x1b[C" })
-      expect squeezed(screen).contains(header)
-      check_replay(screen, notes[..step + 1], judged, dealt)
-    }
-
-    _ = player.press("r")
-    check_mistake_key(edit player, judged)
-    _ = player.press("\r")
+    bank = check_round(edit player, Deal.new(seed, round_number), answers, round_number, bank)
   }
 }
 
@@ -383,4 +395,41 @@ test "the figures agree when the player accepts everything, or nothing" {
 
 test "the figures agree late in a sitting too" {
   check_sitting(7, [[true; 30], [false; 30], [true; 30]], first_round: each(4, 999))
+}
+
+// Raises the stakes as far as the dealer can, and then takes just the offers that win, or just
+// those that lose. Returns the profit.
+fn check_extreme_round(take dealt: Deal, is_high: Bool, is_winning: Bool) -> Int {
+  dealt.dice = [if is_high { 6 } else { 1 }; 6]
+  for seat in 0..6 {
+    edit person = dealt.customers[seat]
+    person.moods = [Mood { extra_eagerness: 1, extra_lots: 1 }; 5]
+    if person.motive is :forced(_) {
+      person.motive =
+        :forced(Need { side: if is_high == is_winning { :sell } else { :buy }, lots: 3 })
+    }
+  }
+
+  var answers = [false; 30], current = Round.new(dealt)
+  for edit answer in answers {
+    answer = (current.visit()?.offer.side == :sell) == (is_high == is_winning)
+    current.answer(answer)
+  }
+
+  var player = Player.at_deal(dealt)
+  check_round(edit player, dealt, answers, 1, 0)
+}
+
+test "the largest gains and losses fit, and every figure stands apart" (
+  seed: Int,
+  is_high: Bool,
+  is_winning: Bool,
+) {
+  set_time_limit(120s)  // A thorough run draws many thousands of frames.
+  _ = check_extreme_round(Deal.new(seed, 1), is_high, is_winning)
+}
+
+test "those gains and losses reach four digits" {
+  expect check_extreme_round(low_deal(), is_high: true, is_winning: true) >= 1000
+  expect check_extreme_round(low_deal(), is_high: true, is_winning: false) <= -1000
 }
