@@ -20,6 +20,7 @@ Should "Score so far" count a round between its bell and its last die? The ticke
 14. No screen shows this round's measures until its last die has turned.
 15. Looking at my score changes nothing in the game, or in what's printed when I leave.
 16. The replay never says that a customer wanted more unless that offer has more lots than their previous one.
+17. Every screen fits 80 by 24 with nothing cut off, and in the replay no offer or figure touches its neighbor. The tape is a chart with one column for each offer, so its letters may stand side by side.
 
 ## Other rules
 - A customer's needs include a mood for each hour: a point more on the price, a lot more, and a side to take when nothing else decides it. Moods are dealt before the round, without regard to the dice.

@@ -49,15 +49,16 @@ fn show_verdict(verdict: Verdict) {
   line([plain("Worth"), money_in_tenths(verdict.worth(), 10), plain("   ")] + ruling)
 }
 
+// No round gains or loses more than four digits, and the row has room for those and their signs.
 pub fn running_totals(outcome: Outcome, step: Step) {
   var runs: List<Run> = [dim("  Earned so far")], sum = 0
   for kind in Kind.all {
     earned = outcome.earned_from_kind(kind, step + 1)
     sum += earned
-    runs.extend([plain("    "), kind_label(kind, 0), money(earned, 5)])
+    runs.extend([plain("   "), kind_label(kind, 0), plain(" "), money(earned, 5)])
   }
 
-  line(runs + [bold("    in all"), money(sum, 5)])
+  line(runs + [bold("   in all "), money(sum, 5)])
 }
 
 // Each has to fit on two lines of the panel.
