@@ -74,6 +74,15 @@ test "the results say how much was luck, and what the mistakes cost" {
   expect shown.contains("│ {mistakes} │") and not shown.contains("winners")
 }
 
+fn check_no_measure(screen: Str) {
+  for word in ["expected", "luck", "mistake", "fair value", "chance", "✗"] {
+    expect not screen.lower_ascii().contains(word)
+  }
+
+  // Nothing else on these screens has a decimal.
+  for digit in 0..=9 { expect not screen.contains(".{digit}") }
+}
+
 test "no measure shows until the last die has turned" {
   var player = Player.new(6), screens = List<Text>()
   screens.push(player.press(each("", "{"y".repeat(30)}  \r")))
@@ -83,14 +92,47 @@ test "no measure shows until the last die has turned" {
     screens.push(player.press(""))
   }
 
-  for word in ["expected", "luck", "mistake", "fair value", "chance", "✗"] {
-    expect not screens.any(screen => screen.lower_ascii().contains(word))
+  for screen in screens { check_no_measure(screen) }
+}
+
+// A screen with its colors, less the dice and the list of keys.
+fn all_but_dice_and_keys(edit player: Player) -> List<List<tui.Run>> {
+  rows = player.frame().runs()
+  rows[..1] + rows[4..23]
+}
+
+test "in any round, nothing but the dice changes from the bell to the last die" (
+  seed: Int,
+  earlier_rounds: u8,
+  answers: Answers,
+) {
+  set_time_limit(120s)  // A thorough run draws many thousands of frames.
+  round_number = Int(earlier_rounds) + 1
+  var player = Player.at_deal(Deal.new(seed, round_number), round_number)
+  _ = player.press(keys_for(answers))
+  at_bell = all_but_dice_and_keys(edit player)
+  _ = player.press(" ")
+  for hidden in reverse 1..=6 {
+    expect player.press("").count("│ ? │") == hidden
+    expect all_but_dice_and_keys(edit player) == at_bell
+    player.session.advance(time_per_die)
+  }
+}
+
+test "a fifth round's measures wait for its last die" {
+  bell = "y".repeat(30)
+  var player = Player.new(2)
+  _ = player.press("{bell}  \r".repeat(4) + "{bell} ")
+  for _ in 0..6 {
+    screen = player.press("")
+    expect screen.contains("Round 5   Bank -368\n")
+    check_no_measure(screen)
+    player.session.advance(time_per_die)
   }
 
-  // Nothing else on these screens has a decimal.
-  for digit in 0..=9 {
-    expect not screens.any(screen => screen.contains(".{digit}"))
-  }
+  shown = squeezed(player.press(""))
+  expect shown.contains("│ Expected -8.5 Luck -14.5 │") and shown.contains("Bank -391\n")
+  expect shown.contains("│ 17 mistakes cost 35.5 │")
 }
 
 test "the header of a late round has nothing more in it" {
