@@ -17,7 +17,7 @@ Should "Score so far" count a round between its bell and its last die? The ticke
 11. An answer is judged only by what was public when I gave it. The dice, who was really who, my guesses and later offers make no difference.
 12. Expected and Luck add up to exactly my profit, in each round, in "Score so far" and when I leave.
 13. The odds are honest: over many rounds, luck averages about zero for any way of playing that sees only the screen.
-14. No screen shows this round's measures until its last die has turned.
+14. No screen shows this round's measures until its last die has turned, in any round.
 15. Looking at my score changes nothing in the game, or in what's printed when I leave.
 16. The replay never says that a customer wanted more unless that offer has more lots than their previous one.
 17. Every screen fits 80 by 24 with nothing cut off, and in the replay no offer or figure touches its neighbor. The tape is a chart with one column for each offer, so its letters may stand side by side.

@@ -68,7 +68,7 @@ The proofs are about the game's state and its sums. What's drawn or printed is o
 **Skill or luck**
 - An answer is judged only by its own offer, and the offers and answers before it. The dice, who was really who, your guesses and later offers make no difference. That the odds are right is only tested.
 - Given the fair values, each worth, mistake and cost, and Expected, are as the table above defines them. Expected and Luck add up to exactly the profit, for a round or for several.
-- The game holds none of these measures for a round until its last die has turned. A screen can't call for the odds or the closing score to get them sooner.
+- The game holds none of these measures for a round until its last die has turned. In any round, a screen can call for the odds only as a key or the clock turns that die. It can't get them sooner from the closing score, or by finishing the reveal in a copy of the game.
 - Mistakes are ranked from the costliest, with the earliest first among equals, and none is skipped. That m goes through them, and from the last to the first, is only tested.
 
 **Your score**
@@ -91,7 +91,8 @@ Each of these is proved of the code that handles that key. That the key always r
 A later change could do any of these and still be proved. The tests below would catch it only on the screens and in the rounds that they play.
 - Code that rightly holds a secret could pass it on. The dealer could hide a motive in a customer's name, or main could draw the seed.
 - The game could play ahead in a copy of the round, and give a screen the offers that are still to come.
-- Once the reveal has started, a screen could show a die before its turn. It could also finish the reveal in a copy of the game, and show the measures early.
+- Once the reveal has started, a screen could show a die, the total or the profit before its turn. The wrong key or timer could also cut the reveal short, and the results could draw a die as still hidden.
+- A screen could work out the measures early with its own copy of the code for the odds.
 - A screen could ignore a key, or at once undo one other than y or n.
 - The terminal library could change the game between keys, or main could after the last one.
 
@@ -99,6 +100,7 @@ Ranges, overflow, and that no screen asks for the dice before the reveal, are ch
 
 ## What's only tested
 - That the screen gives nothing away before the reveal. Over three rounds of random keys, from round 1, 4 or 999, each screen has to match that of a game with the same offers and earlier scores, but another seed, other dice and other motives.
+- That nothing but the dice and the list of keys changes on the screen from the bell to the last die, in rounds drawn from 1 to 256.
 - That the figures on the screen are the right ones. A test player copies the offers off the screen into its own ledger, and checks the header, desk, board, tape, results and replay, with its reasons, against it, over three rounds from round 1, 4 or 999. "Accepting everything" is checked by playing the deal that way. The ledger takes just the odds from the game, and works out the other measures and the order of m itself.
 - That the odds are right. At 38 offers, they're compared with a slow model that tries every roll, peek and seating. The chances that they start from are compared with 100,000 real deals.
 - That the odds are honest. Seven robots play 2,000 rounds each, and their luck has to average within three standard errors of zero. Customers also have to be insiders about as often as their chance says.

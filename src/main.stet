@@ -8,6 +8,7 @@ import terminal
 import extra/term_ui as ui
 import ./app { App }
 import ./look { luck_text, mistakes_text, profit_text }
+import ./odds
 import ./verdict { Score, add_up }
 import ./view
 
@@ -29,6 +30,9 @@ const ui_options = ui.Options { uses_mouse: false, uses_alt: false }
 
 // Takes over the terminal, runs the view until it ends, and then puts the terminal back.
 fn run_on_screen(edit app: App) -> ui.Ending {
+  // While the game is on the screen, only the view gets the odds, so the closing score has to wait.
+  claim never uses odds.odds_at except [view.show]
+
   (ending, received) = terminal.full_screen(time_to_stop, screen => with ScreenIo = screen.io() {
     ui.run(edit app, ui_options, (edit draft, edit provider) => {
       // The game goes on from just where the screen left it.

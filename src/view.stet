@@ -57,6 +57,10 @@ pub fn show(edit app: App) {
   // No screen works out the odds for itself. It gets them only by turning the last die.
   claim never uses odds.odds_at except [App.finish_reveal]
 
+  // That has to be this game's last die, and not a copy's, and only a key or the clock turns it.
+  claim odds.odds_at never called or (old app.phase is :revealing(_) and app.phase is :results)
+  claim before App.finish_reveal(_) { ui.is_pressed returned true or ui.every returned true }
+
   // No screen has a key that stops working with Caps Lock on. A dialog's own keys just scroll it.
   claim never uses ui.is_pressed except [is_pressed, ui.dialog]
 
