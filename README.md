@@ -46,9 +46,10 @@ Caps Lock makes no difference. When you leave, it prints your score and the seed
 
 The score box has the same figures, except from a round's bell until its last die has turned. It then leaves that round out, and says so, so as not to give the dice away.
 
-It has two limits:
+It has three limits:
 - Someone who searches the seeds with a program can find the dice, from the names and the order of the first hour. A fresh seed has only nine digits, so that takes minutes.
-- Alt-Y is read as Esc and then y, since a terminal sends both alike. So it closes the help, the score box or the question about quitting, and then accepts the offer.
+- Alt with any key is read as Esc and then that key, since a terminal sends both alike. The Esc closes the help, the score box, the question about quitting or the replay, and the key then acts on the game behind it. So Alt-Y accepts the offer, Alt-N passes it, Alt-Space starts or finishes the reveal, and Alt-Enter leaves the results for good.
+- A function key, an arrow or any other key that's sent as a code can be read as other keys if that code arrives in two parts, as on a slow link. Split by 80 ms, F5 can change two guesses, F2 can act as q, and an arrow can close the replay.
 
 ## What's proved
 The proofs are about the game's state and its sums. What's drawn or printed is only tested, and that includes putting the right figure beside each word.
