@@ -1,8 +1,5 @@
 # Notes
 
-## Open question
-Should "Score so far" count a round between its bell and its last die? The ticket asks for the score that I'd leave with, which does count it. But that would show the round's Expected, luck and mistakes early, against rule 14, and its profit would give away the total while guesses can still be changed. So for that stretch the box has only the earlier rounds, as the Bank does, and says that this one is still to be added.
-
 ## Rules that must always hold
 1. The dice never change once a round has begun, and nor does who saw which.
 2. Customers act only on the dice they've seen, their own needs and the public record.
