@@ -168,6 +168,16 @@ test "a round with no trades counts from its thirtieth answer" {
   expect closing_lines() == "0 after {rounds}. For the same deals: --seed 2\n{second_line}"
 }
 
+test "leaving from the replay prints the round's score" {
+  run_as_written()
+  Env.arguments = ["--seed", "4"]
+  Stdin.after(1s, " {"y".repeat(30)}  rq")
+  expect main() == 0
+  expect closing_lines()
+    == "+56 after 1 round. For the same deals: --seed 4\n"
+      + "Expected +19.1, luck +36.9. 17 mistakes cost 178.1.\n"
+}
+
 test "a loss with no mistakes is put down to luck" {
   run_as_written()
   Env.arguments = ["--seed", "32"]
