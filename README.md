@@ -72,6 +72,9 @@ The proofs are about the game's state and its sums. What's drawn or printed is o
 - The game holds none of these measures for a round until its last die has turned. In any round, a screen can call for the odds only as a key or the clock turns that die. It can't get them sooner from the closing score, or by finishing the reveal in a copy of the game.
 - Mistakes are ranked from the costliest, with the earliest first among equals, and none is skipped. That m goes through them, and from the last to the first, is only tested.
 
+**The replay**
+- The reason "You had traded, so they wanted more." is chosen only for an offer with more lots than that customer's previous one, which you accepted. Which reason each offer gets otherwise, and that it's shown at the right step, is only tested.
+
 **Your score**
 - The bank keeps each round's profit, Expected and mistakes once, from its results on, and never changes an earlier one.
 - Until the last die turns, the Bank at the top of the screen adds up just the earlier rounds. Its amount from then on is only tested.
@@ -103,6 +106,7 @@ Ranges, overflow, and that no screen asks for the dice before the reveal, are ch
 - That the screen gives nothing away before the reveal. Over three rounds of random keys, from round 1, 4 or 999, each screen has to match that of a game with the same offers and earlier scores, but another seed, other dice and other motives.
 - That nothing but the dice and the list of keys changes on the screen from the bell to the last die, in rounds drawn from 1 to 256.
 - That the figures on the screen are the right ones. A test player copies the offers off the screen into its own ledger, and checks the header, desk, board, tape, results and replay, with its reasons, against it, over three rounds from round 1, 4 or 999. "Accepting everything" is checked by playing the deal that way. The ledger takes just the odds from the game, and works out the other measures and the order of m itself.
+- That the replay's offers and figures stand apart, with each offer under its hour and nothing cut off. The ledger checks that too, and also plays deals that are rigged for gains and losses of four digits.
 - That the odds are right. At 38 offers, they're compared with a slow model that tries every roll, peek and seating. The chances that they start from are compared with 100,000 real deals.
 - That the odds are honest. Seven robots play 2,000 rounds each, and their luck has to average within three standard errors of zero. Customers also have to be insiders about as often as their chance says.
 - That the game stands still behind the help, the score box, the question about quitting, and a terminal that's too small.
