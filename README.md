@@ -48,7 +48,7 @@ The score box has the same figures, except from a round's bell until its last di
 
 It has three limits:
 - Someone who searches the seeds with a program can find the dice, from the names and the order of the first hour. A fresh seed has only nine digits, so that takes minutes.
-- Alt with any key is read as Esc and then that key, since a terminal sends both alike. The Esc closes the help, the score box, the question about quitting or the replay, and the key then acts on the game behind it. So Alt-Y accepts the offer, Alt-N passes it, Alt-Space starts or finishes the reveal, and Alt-Enter leaves the results for good.
+- Alt with a key is read as Esc and then that key, since a terminal sends both alike. The Esc closes the help, the score box, the question about quitting or the replay, and the key then acts on the game behind it. So Alt-Y accepts the offer, Alt-N passes it, Alt-Space starts or finishes the reveal, and Alt-Enter leaves the results for good.
 - A function key, an arrow or any other key that's sent as a code can be read as other keys if that code arrives in two parts, as on a slow link. Split by 80 ms, F5 can change two guesses, F2 can act as q, and an arrow can close the replay.
 
 ## What's proved
