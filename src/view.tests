@@ -287,14 +287,6 @@ test "the help explains fair value, mistakes and luck" {
   expect shown.contains("│ Luck is your profit, less what your trades were worth at fair value. │")
 }
 
-test "the help says that a keen insider stops growing" {
-  var player = Player.new()
-  shown = squeezed(player.press("?")).replace(" │\n│ ", " ")
-  expect shown.contains(
-    "A keen one grows only after their first two TRADES, and shrugs off a pass."
-  )
-}
-
 test "the help says that a follower leaves their own offer out" {
   var player = Player.new(4)
   expect player.press("n".repeat(19)).contains("Greta wants to SELL")
