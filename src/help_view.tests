@@ -1,5 +1,8 @@
 import ./app { App }
-import ./helpers { Player, squeezed }
+import ./book { Entry }
+import ./customer { Mood }
+import ./deal { Deal }
+import ./helpers { Answers, Player, played, squeezed }
 
 // What a player sees before they press any key.
 fn first_screen() -> Text {
@@ -25,4 +28,67 @@ test "the help gives the same tell at the bell, and Space goes back to the board
   board = player.press("y".repeat(30))
   expect squeezed(player.press("?")).contains(insider_entry)
   expect player.press(" ") == board
+}
+
+// The help's words, run together across its lines.
+fn help_words() -> Text { first_screen().replace(" │\n│ ", " ") }
+
+// One of a customer's offers, less what their mood added to it.
+type CalmOffer { lots: Int, eagerness: Int, is_accepted: Bool }
+
+fn calm_offers(own: [Entry], moods: [Mood]) -> List<CalmOffer> {
+  List.filled_by(own.size, hour => CalmOffer {
+    lots: own[hour].offer.lots - moods[hour].extra_lots,
+    eagerness: own[hour].offer.eagerness() - moods[hour].extra_eagerness,
+    is_accepted: own[hour].is_accepted,
+  })
+}
+
+fn check_keen_insider(help: Str, offers: [CalmOffer]) {
+  expect help.contains("grows after each of the first two TRADES, and shrugs off a pass.")
+  for hour in 1..offers.size {
+    trades = offers[..hour].count(it => it.is_accepted)
+    growth = if offers[hour - 1].is_accepted and trades <= 2 { 1 } else { 0 }
+    expect offers[hour].lots == offers[hour - 1].lots + growth
+  }
+}
+
+// The help doesn't say by how much, so each offer is compared with their first.
+fn check_forced(help: Str, offers: [CalmOffer]) {
+  expect help.contains("come back bigger and keener after you PASS, and calm down after a trade.")
+  for hour in 1..offers.size {
+    (first, offer) = (offers[0], offers[hour])
+    if offers[hour - 1].is_accepted {
+      expect offer.lots == first.lots and offer.eagerness == first.eagerness
+    } else {
+      expect offer.lots > first.lots and offer.eagerness > first.eagerness
+    }
+  }
+}
+
+fn check_follower(help: Str, record: [Entry], seat: Int) {
+  expect help.contains("copy the heavier side of the others' last three offers.")
+  for at, entry in record {
+    others = record[..at].filter(it => it.seat != seat).last_items(3)
+    lead = others.sum(it => it.offer.side.sign * it.offer.lots)
+    if entry.seat == seat and lead != 0 { expect entry.offer.side.sign == lead.sign() }
+  }
+}
+
+// Each check has the help's words beside what a player would expect from them, so that neither the
+// words nor the customers can change alone.
+test "every customer does what the help says of their kind" (seed: Int, answers: Answers) {
+  (help, dealt) = (help_words(), Deal.new(seed, 1))
+  record = played(dealt, answers).book.entries
+  for seat, person in dealt.customers {
+    offers = calm_offers(record.filter(entry => entry.seat == seat), person.moods)
+    match person.motive {
+      :insider(_) => {
+        estimate = dealt.glimpse(seat).sum(die => if die is some(face) { F64(face) } else { 3.5 })
+        if (estimate - 21.0).abs() >= 2.0 { check_keen_insider(help, offers) }
+      }
+      :forced(_) => check_forced(help, offers)
+      :follower => check_follower(help, record, seat)
+    }
+  }
 }
