@@ -18,11 +18,12 @@
 15. Looking at my score changes nothing in the game, or in what's printed when I leave.
 16. The replay never says that a customer wanted more unless that offer has more lots than their previous one.
 17. Every screen fits 80 by 24 with nothing cut off, and in the replay no offer or figure touches its neighbor. The tape is a chart with one column for each offer, so its letters may stand side by side.
+18. Moods aside, a keen insider offers one lot more after each of my first two trades with them, and no more after a later trade or a pass. The help says so.
 
 ## Other rules
 - A customer's needs include a mood for each hour: a point more on the price, a lot more, and a side to take when nothing else decides it. Moods are dealt before the round, without regard to the dice.
-- An insider values each die that they haven't seen at 3.5. They come back a lot bigger after each of their first two trades, but only if their estimate is at least 2 from 21.
-- The replay's reason for such an insider ends "You had traded, so they wanted more." if their previous offer was their first or second trade, and this one has more lots. If it was their third or fourth trade, it ends "Past two trades, only moods move them." Otherwise it ends "That was worth paying to trade on."
+- An insider values each die that they haven't seen at 3.5. They're keen if their estimate is at least 2 from 21. Otherwise they're lukewarm, and no trade makes them grow.
+- The replay's reason for a keen insider ends "You had traded, so they wanted more." if their previous offer was their first or second trade, and this one has more lots. If it was their third or fourth trade, it ends "Past two trades, only moods move them." Otherwise it ends "That was worth paying to trade on."
 - A forced customer offers their side at every visit, and the player may refuse them all day. They add a lot after a pass, and a point for each of up to two passes in a row. A trade resets both.
 - A follower acts on the public record and their mood alone. They weigh the last three offers by other customers, by their lots, whether or not they were accepted.
 - The sixth customer is an insider in half of all rounds, and forced or a follower in a quarter each. Two insiders may have seen the same die.

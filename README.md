@@ -4,7 +4,7 @@ A trading game for the terminal. Six dice are hidden, and at the closing bell ea
 
 | Kind | How many | What drives them | Their tell |
 |-|-|-|-|
-| Insider | 2 or 3 | They've seen 3 or 4 dice | If keen, grows only after each of the first two trades, and shrugs off a pass |
+| Insider | 2 or 3 | They've seen 3 or 4 dice | If keen, grows after each of the first two trades, and shrugs off a pass |
 | Forced | 2 or 3 | They must buy, or must sell, whatever the price | Comes back bigger and keener after a pass |
 | Follower | 1 or 2 | The others' last three offers | Changes sides with the crowd |
 

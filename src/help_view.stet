@@ -6,7 +6,7 @@ import ./look { bold, box, kind_label, line, plain }
 fn tells(kind: Kind) -> Text {
   match kind {
     :insider => "Two or three have seen 3 or 4 dice, and only offer what they expect to win on. "
-      + "A lukewarm one saw middling dice. A keen one grows only after their first "
+      + "A lukewarm one saw middling dice. A keen one grows after each of the first "
       + "two TRADES, and shrugs off a pass."
     :forced => "Two or three must buy, or must sell, whatever the price. They come back bigger "
       + "and keener after you PASS, and calm down after a trade. They know nothing, so "
