@@ -178,6 +178,19 @@ test "leaving from the replay prints the round's score" {
       + "Expected +19.1, luck +36.9. 17 mistakes cost 178.1.\n"
 }
 
+test "q at the bell prints the score of a round with no trades, or with two hours of them" {
+  run_as_written()
+  Env.arguments = ["--seed", "4"]
+  (keys, profit, second_line) = each(
+    ("n".repeat(30), "0", "Expected 0.0, luck 0.0. 12 mistakes cost 316.7."),
+    ("nnnnnnyyyyyynnnnnnyyyyyynnnnnn", "+71", "Expected +71.0, luck 0.0. 16 mistakes cost 173.0."),
+  )
+
+  Stdin.after(1s, " {keys}q")
+  expect main() == 0
+  expect closing_lines() == "{profit} after 1 round. For the same deals: --seed 4\n{second_line}\n"
+}
+
 test "a loss with no mistakes is put down to luck" {
   run_as_written()
   Env.arguments = ["--seed", "32"]

@@ -287,6 +287,19 @@ test "the help explains fair value, mistakes and luck" {
   expect shown.contains("│ Luck is your profit, less what your trades were worth at fair value. │")
 }
 
+test "on the board, a keen insider grows with the first two trades, whenever they come" {
+  (keys, offers) = each(
+    ("y".repeat(30), ["✓S3", "✓S4", "✓S6", "✓S6", "✓S5"]),
+    ("n".repeat(30), ["·S3", "·S3", "·S4", "·S4", "·S3"]),
+    ("nnnnnnyyyyyynnnnnnyyyyyynnnnnn", ["·S3", "✓S3", "·S5", "✓S5", "·S5"]),
+  )
+
+  var player = Player.new(4)
+  row = player.press(keys).lines().last_where(it => it.contains(" Mabel "))
+    else panic("Mabel isn't on the board")
+  expect row.words().filter(word => word.contains("@")).map(cell => cell.cut('@').0) == offers
+}
+
 test "the help says that a follower leaves their own offer out" {
   var player = Player.new(4)
   expect player.press("n".repeat(19)).contains("Greta wants to SELL")
