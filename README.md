@@ -59,6 +59,7 @@ The proofs are about the game's state and its sums. What's drawn or printed is o
 - The customers, their moods and their order are drawn without looking at the dice, from the random numbers that come after the roll. That those numbers are unrelated to the dice is only tested.
 - Given the same public record, a customer makes the same offer whatever the dice that they haven't seen, and whoever the other customers really are.
 - An insider only offers a price that they expect to win on. A forced customer always offers their own side, at a price that's better for you than 21.
+- Moods aside, a keen insider offers one lot more after each of your first two trades with them, and the same again after a later trade or a pass. Keen means that they expect a total at least 2 from 21. That the help says so is only tested.
 - Until the reveal, a screen can get nothing from the seed or the deal but names and offers. The reveal can't start until all thirty offers have been answered.
 
 **Your trades**
@@ -113,7 +114,7 @@ Ranges, overflow, and that no screen asks for the dice before the reveal, are ch
 - That each capital does what its small letter does, on every screen.
 - The other keys, the wording, the layout, and the choice of a fresh seed.
 - The lines that are printed at the end, after q, Ctrl-C and four signals, from each phase of a round.
-- That the dice are fair, the mix of customers, and their tells.
+- That the dice are fair, the mix of customers, and their other tells. In drawn rounds, each kind's offers are checked against the help's words for its tell.
 - That the dice say nothing about who is who, and that seats, names, moods, queues and the round before say nothing about either. This is counted a pair at a time over 6,000 deals, so it could miss a faint or rare link.
 - That skill pays, as below.
 

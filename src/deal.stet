@@ -140,6 +140,44 @@ spec fn twice_expected_total(dice: Dice, peek: dice.Peek) -> Int {
   range_list(0, 6).sum(i => if peek[i] { 2 * dice[i] } else { 7 })
 }
 
+// Take two visits in a row by an insider whose estimate is at least 2 from 21. Moods aside, the
+// later offer is one lot bigger if the earlier was their first or second trade, and else the same.
+pub proof fn keen_insiders_grow_twice(
+  dealt: Deal,
+  earlier: List<Entry>,
+  answered: Entry,
+  between: List<Entry>,
+) {
+  spec seat = answered.seat
+  spec later = earlier + [answered] + between
+  spec trades = (earlier + [answered]).count(it => it.seat == seat and it.is_accepted)
+
+  require later.size < visit_count
+  require dealt.next_seat(earlier) == seat, dealt.next_seat(later) == seat
+  require between.all(it => it.seat != seat)
+  require dealt.customers[seat].motive is :insider(peek)
+    and (twice_expected_total(dealt.dice, peek) - 2 * 21).abs() >= 2 * 2
+
+  claim lots_without_mood(dealt, later)
+    == lots_without_mood(dealt, earlier) + if answered.is_accepted and trades <= 2 { 1 } else { 0 }
+
+  spec own = earlier.filter(it => it.seat == seat)
+  prove between.filter(it => it.seat == seat).is_empty()
+  prove later.filter(it => it.seat == seat) == own + [answered]
+  prove trades == (own + [answered]).count(it => it.is_accepted)
+  spec lean = dice.lean_of(dealt.glimpse(seat))
+  prove lean == twice_expected_total(dealt.dice, dealt.customers[seat].motive.peek()) - 42
+  prove dealt.next_reason(earlier) == :knows(lean, own.count(it => it.is_accepted))
+  prove dealt.next_reason(later) == :knows(lean, trades)
+}
+
+spec fn lots_without_mood(dealt: Deal, record: [Entry]) -> Int {
+  require record.size < visit_count
+
+  mood = dealt.customers[dealt.next_seat(record)].moods[record.size / seat_count]
+  dealt.next_offer(record).lots - mood.extra_lots
+}
+
 // Change the dice that a customer hasn't seen, and everything about the other customers. Given the
 // same public record, the customer makes the same offer.
 pub proof fn offers_use_only_what_is_known(a: Deal, b: Deal, record: List<Entry>, seat: Seat) {
