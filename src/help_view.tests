@@ -3,6 +3,7 @@ import ./book { Entry }
 import ./customer { Mood }
 import ./deal { Deal }
 import ./helpers { Answers, Player, played, squeezed }
+import ./keystrokes { accept_all, space }
 
 // What a player sees before they press any key.
 fn first_screen() -> Text {
@@ -25,9 +26,9 @@ test "the first screen gives an insider's tell in three lines, and ends with luc
 
 test "the help gives the same tell at the bell, and Space goes back to the board" {
   var player = Player.new(4)
-  board = player.press("y".repeat(30))
+  board = player.press(accept_all)
   expect squeezed(player.press("?")).contains(insider_entry)
-  expect player.press(" ") == board
+  expect player.press(space) == board
 }
 
 // The help's words, run together across its lines.

@@ -3,6 +3,7 @@ import extra/tui
 import ./app { App }
 import ./customer { Mood, Motive, Need }
 import ./deal { Customer, Deal, visit_count }
+import ./keystrokes { space }
 import ./outcome { Outcome }
 import ./round { Round }
 import ./view
@@ -73,7 +74,7 @@ pub fn Player.new(seed: Int = 7, round_number: Int = 1) -> Player {
     player.app.next_round()
   }
 
-  _ = player.press(" ")
+  _ = player.press(space)
   player
 }
 

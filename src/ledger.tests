@@ -6,6 +6,7 @@ import ./book { Entry, Offer }
 import ./customer { Kind, Mood, Motive, Need }
 import ./deal { Deal }
 import ./helpers { Answers, Player, low_deal, played, reason_on, squeezed }
+import ./keystrokes { enter, right_arrow, space }
 import ./odds { Odds, odds_at }
 import ./round { Round }
 
@@ -343,7 +344,7 @@ fn check_round(
     screen = player.press(if is_accepted { "y" } else { "n" })
   }
 
-  _ = player.press(" ")
+  _ = player.press(space)
   for turned in 0..6 {
     check_header(screen, held(notes), round_number, bank)
     check_trading(screen, notes, none, dealt)
@@ -359,14 +360,14 @@ fn check_round(
   judged = judgments(notes, dealt)
   check_score(screen, notes, judged, dealt.dice.sum())
   for step in 0..30 {
-    screen = player.press(if step == 0 { "r" } else { "\x1b[C" })
+    screen = player.press(if step == 0 { "r" } else { right_arrow })
     expect squeezed(screen).contains(header) and not screen.contains("…")
     check_replay(screen, notes[..step + 1], judged, dealt)
   }
 
   _ = player.press("r")
   check_mistake_key(edit player, judged)
-  _ = player.press("\r")
+  _ = player.press(enter)
   new_bank
 }
 

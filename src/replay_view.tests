@@ -1,10 +1,13 @@
 import ./board_view
 import ./helpers { Player, drawn, low_round, reason_on, squeezed }
+import ./keystrokes {
+  accept_all, accept_first_hour, accept_second_and_fourth_hours, pass_all, right_arrow, to_results,
+}
 import ./verdict { judge }
 
 // The player accepts the first hour's offers, and no others.
 fn replay_at(step: Step) -> Text {
-  outcome = low_round("y".repeat(6) + "n".repeat(24)).outcome() else panic("the bell has rung")
+  outcome = low_round(accept_first_hour).outcome() else panic("the bell has rung")
   verdicts = judge(outcome.book.entries)
   drawn((edit provider) => with ui.View = edit provider {
     show(outcome, step, verdicts[step])
@@ -64,8 +67,8 @@ test "the board and the earnings stop at the step that's shown" {
 // Each step's screen, in the whole game.
 fn replay_screens(seed: Int, answers: Str) -> List<Text> {
   var player = Player.new(seed)
-  _ = player.press("{answers}  ")
-  List.filled_by(30, step => player.press(if step == 0 { "r" } else { "\x1b[C" }))
+  _ = player.press(to_results(answers))
+  List.filled_by(30, step => player.press(if step == 0 { "r" } else { right_arrow }))
 }
 
 const wanted_more: Text = "You had traded, so they wanted more."
@@ -82,7 +85,7 @@ fn check_insider(screens: [Text], name: Str, offers: [(Int, Int, Text)]) {
 }
 
 test "an insider wanted more only after the first two trades, and only if the offer grew" {
-  screens = replay_screens(4, "y".repeat(30))
+  screens = replay_screens(4, accept_all)
   for step in [6, 7, 13, 19, 26] {
     expect reason_on(screens[step - 1]).starts_with("Saw the dice above, and expected 18. ")
   }
@@ -104,7 +107,7 @@ test "an insider wanted more only after the first two trades, and only if the of
 }
 
 test "an insider's offer after a pass isn't put down to an earlier trade" {
-  check_insider(replay_screens(4, "y".repeat(6) + "n".repeat(24)), "Hugo", [
+  check_insider(replay_screens(4, accept_first_hour), "Hugo", [
     (7, 3, wanted_more),
     (13, 4, worth_paying),
     (19, 3, worth_paying),
@@ -113,7 +116,7 @@ test "an insider's offer after a pass isn't put down to an earlier trade" {
 }
 
 test "an insider's reason counts their trades, and not their visits" {
-  screens = replay_screens(4, "nnnnnnyyyyyynnnnnnyyyyyynnnnnn")
+  screens = replay_screens(4, accept_second_and_fourth_hours)
   check_insider(screens, "Hugo", [(26, 5, wanted_more)])
   check_insider(screens, "Mabel", [(25, 5, worth_paying)])
 }
@@ -124,20 +127,20 @@ fn board_row(screen: Str, name: Str) -> Text {
 }
 
 test "a mistake's mark is apart from the next offer" {
-  screens = replay_screens(0, "n".repeat(30))
+  screens = replay_screens(0, pass_all)
   expect board_row(screens[29], "Vera").ends_with(" ·S4@17!!!!✗ ·S4@17!!!!✗ 0")
   expect reason_on(screens[29])
     == "Saw the dice above, and expected 20.5. That was too near 21 to press."
 }
 
 test "a row of the longest offers keeps them apart, and apart from what they made" {
-  screen = replay_screens(10646855, "y".repeat(30))[29]
+  screen = replay_screens(10646855, accept_all)[29]
   expect board_row(screen, "Mabel").ends_with(" ✓S9@17!!!!✗ -495")
   expect board_row(screen, "Jonas")
     == "Jonas insider ✓S7@17!!!!✗ ✓S8@17!!!!✗ ✓S8@17!!!!✗ ✓S9@17!!!!✗ ✓S9@18!!!✗ -460"
 }
 
 test "running totals of four digits are apart from their labels" {
-  expect squeezed(replay_screens(10646855, "y".repeat(30))[29])
+  expect squeezed(replay_screens(10646855, accept_all)[29])
     .contains("\nEarned so far insider -1420 forced -420 follower -247 in all -2087\n")
 }

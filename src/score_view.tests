@@ -1,8 +1,10 @@
 // These tests open the box by its key, in the whole game.
 import ./helpers { Answers, Player, keys_for }
+import ./keystrokes {
+  accept_all, accept_all_but_last, accept_every_other, enter, escape, flawless_in_seed_32,
+  right_arrow, space, to_next_round, to_results,
+}
 
-const escape: Text = "\x1b"
-const bell = "y".repeat(30)
 const pending_note: Text = "This round is added after the reveal."
 
 // The lines above the box's keys, or none if it isn't open. It's 50 columns wide, and centered.
@@ -36,24 +38,24 @@ test "the box opens over the results and the replay, and closes to just where it
     "Expected +14.5, luck -71.5.",
     "16 mistakes cost 92.0.",
   ]
-  results = player.press("{bell}  ")
+  results = player.press(to_results(accept_all))
   over_results = player.press("s")
   check_box(over_results, lines)
-  expect player.press("\rrm") == over_results
+  expect player.press(enter + "rm") == over_results
   expect player.press("s") == results
 
   replay = player.press("m")
   expect replay.contains("Replay 6 of 30")
   over_replay = player.press("S")
   check_box(over_replay, lines)
-  expect player.press("\x1b[C") == over_replay
-  expect player.press(" ") == replay
+  expect player.press(right_arrow) == over_replay
+  expect player.press(space) == replay
   expect player.press("m").contains("Replay 21 of 30")
 }
 
 test "q in the box asks about unsettled trades, and quits at once if there are none" {
   var player = Player.new(6)
-  desk = player.press("{bell}  \ryyy")
+  desk = player.press(to_next_round(accept_all) + "yyy")
   expect desk.contains("Offer 4 of 30") and desk.contains("Nils wants to BUY 2 at 22")
   check_box(player.press("s"), [
     "+207 after 1 round.",
@@ -64,9 +66,9 @@ test "q in the box asks about unsettled trades, and quits at once if there are n
   asked = player.press("q")
   expect asked.contains("unsettled?") and not asked.contains("Score so far")
   expect player.press("s") == asked
-  expect player.press(" ") == desk and not player.session.has_quit()
+  expect player.press(space) == desk and not player.session.has_quit()
 
-  check_box(player.press("{"y".repeat(27)}  s"), [
+  check_box(player.press(to_results("y".repeat(27)) + "s"), [
     "-8 after 2 rounds.",
     "Expected -11.2, luck +3.2.",
     "39 mistakes cost 305.5.",
@@ -77,7 +79,7 @@ test "q in the box asks about unsettled trades, and quits at once if there are n
 
 test "the box says so if there were no mistakes" {
   var player = Player.new(32)
-  check_box(player.press("nnyyyynnnynyynynnyyynnynnynynn  \rs"), [
+  check_box(player.press(to_next_round(flawless_in_seed_32) + "s"), [
     "-29 after 1 round.",
     "Expected +149.4, luck -178.4.",
     "No mistakes.",
@@ -87,7 +89,7 @@ test "the box says so if there were no mistakes" {
 test "the box adds up a hundred rounds" {
   set_time_limit(120s)  // It draws thousands of frames.
   var player = Player.new(5)
-  check_box(player.press("{"yn".repeat(15)}  \r".repeat(100) + "s"), [
+  check_box(player.press(to_next_round(accept_every_other).repeat(100) + "s"), [
     "+537 after 100 rounds.",
     "Expected +93.6, luck +443.4.",
     "1236 mistakes cost 10032.4.",
@@ -97,11 +99,11 @@ test "the box adds up a hundred rounds" {
 test "from the bell to the last die, the box has only the earlier rounds, and says so" {
   var player = Player.new(6)
   earlier_rounds = each(0, 1)
-  before = box_lines(player.press("{bell}  \r".repeat(earlier_rounds) + "{"y".repeat(29)}s"))
-    else panic("the box is open")
+  _ = player.press(to_next_round(accept_all).repeat(earlier_rounds) + accept_all_but_last)
+  before = box_lines(player.press("s")) else panic("the box is open")
   check_box(player.press("sys"), before + [pending_note])
 
-  _ = player.press("s ")
+  _ = player.press("s" + space)
   for hidden in reverse 1..=6 {
     screen = player.press("s")
     expect screen.count("│ ? │") == hidden
@@ -131,7 +133,7 @@ test "the box adds up each round's results, and its Expected and luck make its p
   set_time_limit(120s)  // A thorough run draws many thousands of frames.
   var player = Player.new(seed), profit = 0, expected = 0
   for answers in rounds {
-    results = player.press(keys_for(answers) + "  ")
+    results = player.press(to_results(keys_for(answers)))
     profit += figure_after(results, "Your profit")
     expected += figure_after(results, "Expected")
 
@@ -139,6 +141,6 @@ test "the box adds up each round's results, and its Expected and luck make its p
     expect figure_after("Profit {shown}", "Profit") == profit
     expect figure_after(shown, "Expected") == expected
     expect figure_after(shown, "Expected") + figure_after(shown, "luck") == profit
-    _ = player.press("s\r")
+    _ = player.press("s" + enter)
   }
 }

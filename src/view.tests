@@ -1,12 +1,15 @@
 // These tests play the whole game by its keys, with no terminal.
 import ./deal { Deal }
 import ./helpers { Answers, Player, keys_for, played, squeezed }
-
-const flawless_in_seed_32: Text = "nnyyyynnnynyynynnyyynnynnynynn"
+import ./keystrokes {
+  accept_all, accept_all_but_last, accept_every_other, accept_second_and_fourth_hours, end, enter,
+  escape, flawless_in_seed_32, home, left_arrow, page_down, pass_all, right_arrow, space,
+  to_each_phase, to_next_round, to_replay, to_results, to_turning_dice,
+}
 
 test "y accepts, n passes, and the profit goes in the bank" (seed: Int, answers: Answers) {
   var player = Player.new(seed)
-  screen = player.press(keys_for(answers) + "  ")
+  screen = player.press(to_results(keys_for(answers)))
   expected = played(Deal.new(seed, 1), answers)
   expect player.app.round.book.entries == expected.book.entries
   expect screen.contains("= {expected.total()}")
@@ -22,20 +25,20 @@ test "the keys and the board's marks are labeled with what they mean" {
 
 test "keys that run past the bell neither trade nor reveal" {
   var player = Player.new()
-  screen = player.press("y".repeat(40) + "n\r")
+  screen = player.press(accept_all + "y".repeat(10) + "n" + enter)
   expect screen.contains("The closing bell") and screen.count("│ ? │") == 6
   expect screen.contains("Bank 0")
 }
 
 test "the dice can't be revealed or dealt again before the bell" {
   var player = Player.new()
-  before = player.press("y".repeat(29))
-  expect player.press("  \rr") == before
+  before = player.press(accept_all_but_last)
+  expect player.press(space + space + enter + "r") == before
 }
 
 test "the dice turn one at a time" {
   var player = Player.new()
-  _ = player.press("y".repeat(30) + " ")
+  _ = player.press(to_turning_dice(accept_all))
   for hidden in reverse 0..6 {
     player.session.advance(time_per_die)
     screen = player.press("")
@@ -46,30 +49,31 @@ test "the dice turn one at a time" {
 
 test "the next round has a new deal, and the bank counts each round once" {
   var player = Player.new()
-  expect player.press("y".repeat(30) + "     \r").contains("Round 2")
-  _ = player.press("y".repeat(30) + "     ")
+  with_spare_spaces = to_results(accept_all) + space.repeat(3)
+  expect player.press(with_spare_spaces + enter).contains("Round 2")
+  _ = player.press(with_spare_spaces)
   expect player.app.scores.map(score => score.profit)
     == [1, 2].map(number => played(Deal.new(7, number), [true; 30]).profit())
 }
 
 test "at the bell, the bank on the screen has only the earlier rounds" {
-  bell = "y".repeat(30)
   var loser = Player.new(2), winner = Player.new(6)
-  expect loser.press(bell).contains("Bank 0\n")
-  expect winner.press("{bell}  \r{bell}").contains("Bank +207\n")
+  expect loser.press(accept_all).contains("Bank 0\n")
+  expect winner.press(to_next_round(accept_all) + accept_all).contains("Bank +207\n")
 }
 
 test "the results say how much was luck, and what the mistakes cost" {
   (seed, keys, profit, split, mistakes) = each(
-    (2, "y".repeat(30), "-57", "Expected +14.5 Luck -71.5", "16 mistakes cost 92.0"),
-    (2, "n".repeat(30), "0", "Expected 0.0 Luck 0.0", "13 mistakes cost 224.0"),
-    (191, "y".repeat(30), "+320", "Expected -64.9 Luck +384.9", "20 mistakes cost 72.8"),
+    (2, accept_all, "-57", "Expected +14.5 Luck -71.5", "16 mistakes cost 92.0"),
+    (2, pass_all, "0", "Expected 0.0 Luck 0.0", "13 mistakes cost 224.0"),
+    (191, accept_all, "+320", "Expected -64.9 Luck +384.9", "20 mistakes cost 72.8"),
     (32, flawless_in_seed_32, "-29", "Expected +149.4 Luck -178.4", "No mistakes"),
-    (7, "y".repeat(30), "+137", "Expected +60.6 Luck +76.4", "4 mistakes cost 6.8"),
+    (7, accept_all, "+137", "Expected +60.6 Luck +76.4", "4 mistakes cost 6.8"),
   )
 
   var player = Player.new(seed)
-  shown = squeezed(player.press("{each("", "122333")}{keys}  "))  // Guesses make no difference.
+  guesses = each("", "122333")  // They make no difference.
+  shown = squeezed(player.press(guesses + to_results(keys)))
   expect shown.contains("│ Your profit {profit} │") and shown.contains("│ {split} │")
   expect shown.contains("│ {mistakes} │") and not shown.contains("winners")
 }
@@ -85,8 +89,8 @@ fn check_no_measure(screen: Str) {
 
 test "no measure shows until the last die has turned" {
   var player = Player.new(6), screens = List<Text>()
-  screens.push(player.press(each("", "{"y".repeat(30)}  \r")))
-  for key in "{"y".repeat(30)} ".chars { screens.push(player.press("{key}")) }
+  screens.push(player.press(each("", to_next_round(accept_all))))
+  for key in to_turning_dice(accept_all).chars { screens.push(player.press("{key}")) }
   for _ in 0..5 {
     player.session.advance(time_per_die)
     screens.push(player.press(""))
@@ -111,7 +115,7 @@ test "in any round, nothing but the dice changes from the bell to the last die" 
   var player = Player.at_deal(Deal.new(seed, round_number), round_number)
   _ = player.press(keys_for(answers))
   at_bell = all_but_dice_and_keys(edit player)
-  _ = player.press(" ")
+  _ = player.press(space)
   for hidden in reverse 1..=6 {
     expect player.press("").count("│ ? │") == hidden
     expect all_but_dice_and_keys(edit player) == at_bell
@@ -120,9 +124,8 @@ test "in any round, nothing but the dice changes from the bell to the last die" 
 }
 
 test "a fifth round's measures wait for its last die" {
-  bell = "y".repeat(30)
   var player = Player.new(2)
-  _ = player.press("{bell}  \r".repeat(4) + "{bell} ")
+  _ = player.press(to_next_round(accept_all).repeat(4) + to_turning_dice(accept_all))
   for _ in 0..6 {
     screen = player.press("")
     expect screen.contains("Round 5   Bank -368\n")
@@ -137,58 +140,57 @@ test "a fifth round's measures wait for its last die" {
 
 test "the header of a late round has nothing more in it" {
   var player = Player.new(7)
-  screen = squeezed(player.press("{"n".repeat(30)}  \r".repeat(4)))
+  screen = squeezed(player.press(to_next_round(pass_all).repeat(4)))
   expect screen.contains("Edith wants to SELL 4 at 18")
   expect screen.lines()[0] == "WHY ARE THEY SELLING You are flat Round 5 Bank 0"
 }
 
 test "an answer in a late round stays on the board" {
   var player = Player.new(7)
-  screen = squeezed(player.press("{"n".repeat(30)}  \r".repeat(4) + "y"))
+  screen = squeezed(player.press(to_next_round(pass_all).repeat(4) + "y"))
   expect screen.contains("You are long 4 ") and screen.contains("Edith - ✓S4@18!!! -4 │")
   expect screen.contains("Offer 2 of 30") and screen.contains("Greta wants to SELL 3 at 19")
 }
 
 test "a number key steps through the guesses, even after the bell" {
   var player = Player.new()
-  _ = player.press("1223334444" + "n".repeat(30) + "6")
+  _ = player.press("1223334444" + pass_all + "6")
   expect player.app.guesses == [:insider, :forced, :follower, none, none, :insider]
 }
 
 test "guesses are fixed by the reveal, and cleared for the next round" {
   var player = Player.new()
-  _ = player.press("1" + "n".repeat(30) + " 1 1")
+  _ = player.press("1" + to_turning_dice(pass_all) + "1" + space + "1")
   expect player.app.guesses[0] == :insider
-  _ = player.press("\r")
+  _ = player.press(enter)
   expect player.app.guesses[0] is none
 }
 
 test "the replay steps both ways, stops at its ends, and changes nothing" {
-  (left, right, home, end) = ("\x1b[D", "\x1b[C", "\x1b[H", "\x1b[F")
   var player = Player.new()
-  before = player.press("yn".repeat(15) + "  ")
-  expect player.press("r{left}").contains("Replay 1 of 30")
-  expect player.press("{right}{right}{right}{left}yn1 ").contains("Replay 3 of 30")
-  expect player.press("{end}{right}").contains("Replay 30 of 30")
+  before = player.press(to_results(accept_every_other))
+  expect player.press("r" + left_arrow).contains("Replay 1 of 30")
+  expect player.press(right_arrow.repeat(3) + left_arrow + "yn1" + space).contains("Replay 3 of 30")
+  expect player.press(end + right_arrow).contains("Replay 30 of 30")
   expect player.press(home).contains("Replay 1 of 30")
   expect player.press("r") == before
 }
 
 test "the replay shows the dice as each customer saw them" {
   var player = Player.new()
-  var screen = player.press("y".repeat(30) + "  r")
+  var screen = player.press(to_replay(accept_all))
   outcome = player.app.outcome()
   for entry in outcome.book.entries {
     faces =
       outcome.deal.glimpse(entry.seat).map(die => if die is some(face) { "{face}" } else { "?" })
     expect screen.contains(faces.join(" │ │ "))
-    screen = player.press("\x1b[C")
+    screen = player.press(right_arrow)
   }
 }
 
 test "the replay judges each answer, and its board marks the mistakes so far" {
   var player = Player.new(2), shown = ""
-  _ = player.press("y".repeat(30) + "  ")
+  _ = player.press(to_results(accept_all))
   steps = [
     ("Hugo, forced: BUY 3 at 23", "22.5", 42, "+1.5 Not a mistake"),
     ("Nils, forced: SELL 4 at 19", "20.3", 39, "+5.2 Not a mistake"),
@@ -200,7 +202,7 @@ test "the replay judges each answer, and its board marks the mistakes so far" {
   ]
 
   for step, (offer, fair_value, chance, worth) in steps {
-    shown = squeezed(player.press(if step == 0 { "r" } else { "\x1b[C" }))
+    shown = squeezed(player.press(if step == 0 { "r" } else { right_arrow }))
     expect shown.contains("│ {offer} │") and shown.contains("│ Worth {worth} │")
     expect shown.contains("│ Fair value {fair_value} Insider chance {chance}% │")
   }
@@ -211,19 +213,19 @@ test "the replay judges each answer, and its board marks the mistakes so far" {
 
 test "m goes through the mistakes from the costliest, and round again" {
   var player = Player.new(2)
-  results = player.press("y".repeat(30) + "  ")
+  results = player.press(to_results(accept_all))
   for step in [6, 21, 27, 4, 20, 15, 23, 30, 7, 11, 12, 22, 25, 26, 16, 13, 6] {
     expect player.press("m").contains("Replay {step} of 30")
   }
 
-  expect player.press("\x1b[DM").contains("Replay 6 of 30")
-  expect player.press("\x1b[Cm").contains("Replay 11 of 30")
+  expect player.press(left_arrow + "M").contains("Replay 6 of 30")
+  expect player.press(right_arrow + "m").contains("Replay 11 of 30")
   expect player.press("r") == results
 }
 
 test "a pass can be the costliest mistake" {
   var player = Player.new(2)
-  shown = squeezed(player.press("n".repeat(30) + "  m"))
+  shown = squeezed(player.press(to_results(pass_all) + "m"))
   expect shown.contains("Replay 17 of 30") and shown.contains("Hugo, forced: BUY 4 at 25")
   expect shown.contains("│ Fair value 17.0 Insider chance 0% │")
   expect shown.contains("│ Worth +32.0 ✗ Mistake, cost 32.0 │")
@@ -231,14 +233,14 @@ test "a pass can be the costliest mistake" {
 
 test "equal costs go in the order of their offers, and a trade that won can be a mistake" {
   var player = Player.new(7)
-  _ = player.press("y".repeat(30) + "  ")
+  _ = player.press(to_results(accept_all))
   for (step, cost) in [(24, "2.0"), (26, "2.0"), (4, "1.8"), (25, "1.0")] {
     shown = squeezed(player.press("m"))
     expect shown.contains("Replay {step} of 30") and shown.contains("Mistake, cost {cost} │")
     if step == 4 { expect shown.contains(" = +15 │") }
   }
 
-  shown = squeezed(player.press("\x1b[D".repeat(7)))
+  shown = squeezed(player.press(left_arrow.repeat(7)))
   expect shown.contains("Replay 18 of 30") and shown.contains("│ Cleo, ")
   expect shown.contains("SELL 3 at 20 │") and shown.contains("│ Fair value 20.6 ")
   expect shown.contains("│ Worth +1.8 Not a mistake │")
@@ -246,7 +248,7 @@ test "equal costs go in the order of their offers, and a trade that won can be a
 
 test "m is listed with where it goes, and leaves room for the other keys" {
   var player = Player.new(7)
-  expect player.press("y".repeat(30) + "  ")
+  expect player.press(to_results(accept_all))
     .ends_with("  r replay  m worst mistake  enter next round  s score  ? help  q quit")
   for (keys, label) in [("r", "worst"), ("m", "next"), ("mmm", "worst")] {
     expect player.press(keys)
@@ -255,11 +257,13 @@ test "m is listed with where it goes, and leaves room for the other keys" {
 }
 
 test "with no mistakes, and on other screens, m does nothing and isn't listed" {
-  bell = "y".repeat(30)
   (seed, keys) = each(
-    (32, flawless_in_seed_32 + each("  ", "  r")),
-    (6, "{bell}  " + each("?", "r?")),
-    (6, each("", "{bell}  \r") + each("", "yq", bell, "{bell} ")),
+    (32, to_results(flawless_in_seed_32) + each("", "r")),
+    (6, to_results(accept_all) + each("?", "r?")),
+    (
+      6,
+      each("", to_next_round(accept_all)) + each("", "yq", accept_all, to_turning_dice(accept_all)),
+    ),
   )
 
   var player = Player.new(seed)
@@ -269,7 +273,7 @@ test "with no mistakes, and on other screens, m does nothing and isn't listed" {
 
 test "the replay's tape doesn't show a pass as a trade" {
   var player = Player.new()  // Ada comes first, and bids 21.
-  expect player.press("n".repeat(30) + "  r").contains("│21 a·")
+  expect player.press(to_replay(pass_all)).contains("│21 a·")
 }
 
 test "the help fits, and no trade is made behind it" {
@@ -277,7 +281,7 @@ test "the help fits, and no trade is made behind it" {
   before = player.press("yn")
   screen = player.press("?yn1")
   expect screen.contains("so look for patterns.") and not screen.contains("…")
-  expect player.press(" ") == before
+  expect player.press(space) == before
 }
 
 test "the help explains fair value, mistakes and luck" {
@@ -289,9 +293,9 @@ test "the help explains fair value, mistakes and luck" {
 
 test "on the board, a keen insider grows with the first two trades, whenever they come" {
   (keys, offers) = each(
-    ("y".repeat(30), ["✓S3", "✓S4", "✓S6", "✓S6", "✓S5"]),
-    ("n".repeat(30), ["·S3", "·S3", "·S4", "·S4", "·S3"]),
-    ("nnnnnnyyyyyynnnnnnyyyyyynnnnnn", ["·S3", "✓S3", "·S5", "✓S5", "·S5"]),
+    (accept_all, ["✓S3", "✓S4", "✓S6", "✓S6", "✓S5"]),
+    (pass_all, ["·S3", "·S3", "·S4", "·S4", "·S3"]),
+    (accept_second_and_fourth_hours, ["·S3", "✓S3", "·S5", "✓S5", "·S5"]),
   )
 
   var player = Player.new(4)
@@ -315,9 +319,9 @@ test "quitting asks first, but only if there are trades to lose" {
   var player = Player.new()
   before = player.press("y")
   expect player.press("qyn").contains("unsettled?") and not player.session.has_quit()
-  expect player.press(" ") == before
+  expect player.press(space) == before
 
-  for keys in ["q", "nq", "yqq", "y?qq", "{"y".repeat(30)}  q"] {
+  for keys in ["q", "nq", "yqq", "y?qq", to_results(accept_all) + "q"] {
     var leaver = Player.new()
     _ = leaver.press(keys)
     expect leaver.session.has_quit()
@@ -326,30 +330,24 @@ test "quitting asks first, but only if there are trades to lose" {
 
 test "quitting asks up to the last offer, and not at the bell or while the dice turn" {
   var player = Player.new()
-  expect player.press("y".repeat(29) + "q").contains("unsettled?")
+  expect player.press(accept_all_but_last + "q").contains("unsettled?")
   expect not player.session.has_quit()
 
-  _ = player.press(" y" + each("q", " q"))
+  _ = player.press(space + each("y", to_turning_dice("y")) + "q")
   expect player.session.has_quit()
 }
 
 test "the dice wait behind the help" {
   var player = Player.new()
-  covered = player.press("y".repeat(30) + " ?")
+  covered = player.press(to_turning_dice(accept_all) + "?")
   for _ in 0..6 {
     player.session.advance(time_per_die)
     expect player.press("") == covered
   }
 
-  _ = player.press(" ")
+  _ = player.press(space)
   player.session.advance(time_per_die)
   expect player.press("").count("│ ? │") == 5
-}
-
-// The keys that reach each phase, with some trades made.
-fn keys_to_any_phase() -> Text {
-  bell = "yn".repeat(15)
-  each("yn", bell, "{bell} ", "{bell}  ", "{bell}  r")
 }
 
 // Covers the game with each overlay in turn, and then with a terminal that's too small.
@@ -364,11 +362,11 @@ fn cover_in_any_way(edit player: Player) {
 
 test "whatever covers the game, neither time nor a key moves it on" {
   var player = Player.new()
-  _ = player.press(keys_to_any_phase())
+  _ = player.press(to_each_phase())
   cover_in_any_way(edit player)
 
   before = copy player.app
-  for keys in ["", "y", "n", "1", "m", "r", "\x1b[C", "\x1b[F", ""] {
+  for keys in ["", "y", "n", "1", "m", "r", right_arrow, end, ""] {
     _ = player.press(keys)
     expect player.app.phase == before.phase
     expect player.app == before
@@ -378,18 +376,18 @@ test "whatever covers the game, neither time nor a key moves it on" {
 
 test "s is listed in every phase, and closing its box does nothing else" {
   var player = Player.new()
-  (screen, before) = (player.press(keys_to_any_phase()), copy player.app)
+  (screen, before) = (player.press(to_each_phase()), copy player.app)
   expect screen.contains("  s score  ")
   expect player.press("s").contains("Score so far")
-  expect player.press(each("s", " ", "\x1b")) == screen and player.app == before
+  expect player.press(each("s", space, escape)) == screen and player.app == before
 }
 
 test "no other key does anything in the box, even one that's typed along with the s" {
   var player = Player.new()
-  _ = player.press(keys_to_any_phase())
+  _ = player.press(to_each_phase())
   var looker = copy player
   opened = looker.press("s")
-  for key in ["y", "n", "1", "m", "r", "?", "\r", "\t", "\x1b[C", "\x1b[F", "\x1b[6~"] {
+  for key in ["y", "n", "1", "m", "r", "?", enter, "\t", right_arrow, end, page_down] {
     var other = copy player
     expect other.press("s{key}") == opened and other.app == looker.app
   }
@@ -411,7 +409,7 @@ test "the box waits, unseen, while the terminal is too small" {
   var player = Player.new()
   opened = player.press("ys")
   player.session.resize(each((79, 24), (80, 23)))
-  screen = player.press(each("", "s", " ", "\x1b"))
+  screen = player.press(each("", "s", space, escape))
   expect screen.contains("at least 80 by 24") and not screen.contains("Score so far")
   player.session.resize((80, 24))
   expect player.press("") == opened
@@ -437,7 +435,7 @@ test "no key but y and n answers an offer" {
 
 test "a round can be played and replayed with Caps Lock on" {
   var player = Player.new(7)
-  results = player.press("Y".repeat(30) + "  ")
+  results = player.press(to_results(accept_all).upper_ascii())
   expect squeezed(results).contains("Your profit +137 ")
   expect player.press("R").contains("Replay 1 of 30")
   expect player.press("R") == results
@@ -445,7 +443,7 @@ test "a round can be played and replayed with Caps Lock on" {
 
 test "Q asks before the bell, and only another Q answers" {
   var player = Player.new(6)
-  asked = player.press("{"y".repeat(30)}  \r{"y".repeat(29)}Q")
+  asked = player.press(to_next_round(accept_all) + accept_all_but_last + "Q")
   expect asked.contains("Leave your trades unsettled?")
   expect player.press("Y") == asked and player.press("N") == asked
   expect not player.session.has_quit()
@@ -455,7 +453,7 @@ test "Q asks before the bell, and only another Q answers" {
 
 test "on every screen, each capital does just what its small letter does" {
   var player = Player.new()
-  _ = player.press(keys_to_any_phase())
+  _ = player.press(to_each_phase())
   if each(false, true) { cover_in_any_way(edit player) }
 
   for letter in "abcdefghijklmnopqrstuvwxyz".chars {
@@ -480,7 +478,7 @@ test "in a terminal that's too small, q still asks if there are trades to lose" 
   _ = player.press("y")
   player.session.resize(size)
   expect player.press("q").contains("unsettled?") and not player.session.has_quit()
-  expect not player.press(" ").contains("unsettled?")
+  expect not player.press(space).contains("unsettled?")
   _ = player.press("qq")
   expect player.session.has_quit()
 
@@ -513,8 +511,8 @@ test "whatever is pressed, nothing is cut off the screen" (
 
 test "every step of a replay fits on the screen" (seed: Int, answers: Answers) {
   var player = Player.new(seed)
-  expect not player.press(keys_for(answers) + "  ").contains("…")
+  expect not player.press(to_results(keys_for(answers))).contains("…")
   for step in 0..30 {
-    expect not player.press(if step == 0 { "r" } else { "\x1b[C" }).contains("…")
+    expect not player.press(if step == 0 { "r" } else { right_arrow }).contains("…")
   }
 }
