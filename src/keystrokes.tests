@@ -3,6 +3,7 @@
 pub const space: Text = " "
 pub const enter: Text = "\r"
 pub const escape: Text = "\x1b"
+pub const ctrl_c: Text = "\x03"
 pub const left_arrow: Text = "\x1b[D"
 pub const right_arrow: Text = "\x1b[C"
 pub const home: Text = "\x1b[H"

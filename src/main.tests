@@ -5,6 +5,11 @@ import system { FakeEnv, FakeLog, FakeStdin, FakeStdout }
 import unix { FakeTerminal }
 import ./deal { Deal }
 import ./helpers { keys_for, played }
+import ./keystrokes {
+  accept_all, accept_all_but_last, accept_every_other, accept_second_and_fourth_hours, ctrl_c,
+  enter, escape, flawless_in_seed_32, pass_all, space, to_next_round, to_replay, to_results,
+  to_turning_dice,
+}
 import ./look { signed }
 import ./odds { odds_at }
 import ./round { Round }
@@ -15,6 +20,12 @@ with Env = FakeEnv.new(),
   Stdin = FakeStdin { input: [], stays_open: true },
   Stdout, Console = FakeStdout.new(),
   Terminal = FakeTerminal.new()
+
+// Gives main this seed. A second after it starts, the player closes the help and types these keys.
+fn sit_down(seed: Int, keys: Str) {
+  Env.arguments = ["--seed", "{seed}"]
+  Stdin.after(1s, space + keys)
+}
 
 // What was printed after the game left the alternate screen.
 fn closing_lines() -> Text {
@@ -61,7 +72,7 @@ fn tenths(count: Int) -> Text { (F64(count) / 10.0).to_fixed(1) }
 test "q quits, and the terminal is put back" {
   // If the q were lost, the program would rightly keep running.
   run_as_written()
-  Stdin.after(1s, " n")
+  Stdin.after(1s, space + "n")
   Stdin.after(2s, "q")
   expect main() == 0 and Terminal.mode is :normal
   expect Stdout.out.contains("wants to") and Stdout.out.contains("0 after 0 rounds.")
@@ -69,7 +80,7 @@ test "q quits, and the terminal is put back" {
 
 test "Ctrl-C isn't a success" {
   run_as_written()
-  Stdin.after(1s, "\x03")
+  Stdin.after(1s, ctrl_c)
   expect main() == 130
 }
 
@@ -87,9 +98,8 @@ test "it says so if there's no terminal" {
 
 test "a seed gives the same round each time, and the score is printed at the end" {
   run_as_written()
-  Env.arguments = ["--seed", "7"]
   keys = "ynynnynnyynnynnnynynnnyynnynyn"
-  Stdin.after(1s, " {keys} ")
+  sit_down(7, to_turning_dice(keys))
   Stdin.after(10s, "q")
   expect main() == 0
   expect closing_lines()
@@ -98,13 +108,11 @@ test "a seed gives the same round each time, and the score is printed at the end
 
 test "the score at the end adds up the finished rounds, and leaves out one that was abandoned" {
   run_as_written()
-  Env.arguments = ["--seed", "7"]
-  Stdin.after(1s, " " + "{"y".repeat(30)}  \r".repeat(2) + "yyyqq")
+  sit_down(7, to_next_round(accept_all).repeat(2) + "yyyqq")
   expect main() == 0
   bank = [1, 2].sum(number => played(Deal.new(7, number), [true; 30]).profit())
   expect closing_lines()
-    == "{signed(bank)} after 2 rounds. For the same deals: --seed 7\n"
-      + luck_line(7, 2, "y".repeat(30))
+    == "{signed(bank)} after 2 rounds. For the same deals: --seed 7\n" + luck_line(7, 2, accept_all)
 }
 
 fn narrow_after(time: Duration) {
@@ -114,8 +122,7 @@ fn narrow_after(time: Duration) {
 
 test "a loss still counts if the player sees it coming and quits" {
   run_as_written()
-  Env.arguments = ["--seed", "2"]
-  Stdin.after(1s, " {"y".repeat(30)} ")
+  sit_down(2, to_turning_dice(accept_all))
   Stdin.after(3500ms, each("q", "qq"))  // Five dice have turned.
   expect main() == 0 and not Stdout.out.contains("Results")
   expect closing_lines()
@@ -125,8 +132,14 @@ test "a loss still counts if the player sees it coming and quits" {
 
 test "from the bell on, one q quits, and the round counts once" {
   run_as_written()
-  Env.arguments = ["--seed", "2"]
-  Stdin.after(1s, " {"y".repeat(30)}" + each("", "?", "  ", "  r", "  \r"))
+  keys = each(
+    accept_all,
+    accept_all + "?",
+    to_results(accept_all),
+    to_replay(accept_all),
+    to_next_round(accept_all),
+  )
+  sit_down(2, keys)
   is_narrow = each(false, true)
   if is_narrow { narrow_after(2s) }
   Stdin.after(3s, "q")
@@ -138,9 +151,8 @@ test "from the bell on, one q quits, and the round counts once" {
 
 test "Ctrl-C or SIGTERM at the second bell counts both rounds" {
   run_as_written()
-  Env.arguments = ["--seed", "6"]
   is_signal = each(false, true)
-  Stdin.after(1s, " {"y".repeat(30)}  \r{"y".repeat(30)}" + if is_signal { "" } else { "\x03" })
+  sit_down(6, to_next_round(accept_all) + accept_all + if is_signal { "" } else { ctrl_c })
   if is_signal { Signals.after(2s, :term) }
   expect main() == 130 and (Signals.exit_signal == :term) == is_signal
   expect closing_lines()
@@ -150,8 +162,7 @@ test "Ctrl-C or SIGTERM at the second bell counts both rounds" {
 
 test "a round that's left one offer before the bell doesn't count" {
   run_as_written()
-  Env.arguments = ["--seed", "6"]
-  Stdin.after(1s, " {"y".repeat(30)}  \r{"y".repeat(29)}QYNQ")
+  sit_down(6, to_next_round(accept_all) + accept_all_but_last + "QYNQ")
   expect main() == 0
   expect closing_lines()
     == "+207 after 1 round. For the same deals: --seed 6\n"
@@ -160,18 +171,16 @@ test "a round that's left one offer before the bell doesn't count" {
 
 test "a round with no trades counts from its thirtieth answer" {
   run_as_written()
-  Env.arguments = ["--seed", "2"]
   (passes, rounds, second_line) =
     each((30, "1 round", "Expected 0.0, luck 0.0. 13 mistakes cost 224.0.\n"), (29, "0 rounds", ""))
-  Stdin.after(1s, " {"N".repeat(passes)}q")
+  sit_down(2, "N".repeat(passes) + "q")
   expect main() == 0
   expect closing_lines() == "0 after {rounds}. For the same deals: --seed 2\n{second_line}"
 }
 
 test "leaving from the replay prints the round's score" {
   run_as_written()
-  Env.arguments = ["--seed", "4"]
-  Stdin.after(1s, " {"y".repeat(30)}  rq")
+  sit_down(4, to_replay(accept_all) + "q")
   expect main() == 0
   expect closing_lines()
     == "+56 after 1 round. For the same deals: --seed 4\n"
@@ -180,21 +189,19 @@ test "leaving from the replay prints the round's score" {
 
 test "q at the bell prints the score of a round with no trades, or with two hours of them" {
   run_as_written()
-  Env.arguments = ["--seed", "4"]
   (keys, profit, second_line) = each(
-    ("n".repeat(30), "0", "Expected 0.0, luck 0.0. 12 mistakes cost 316.7."),
-    ("nnnnnnyyyyyynnnnnnyyyyyynnnnnn", "+71", "Expected +71.0, luck 0.0. 16 mistakes cost 173.0."),
+    (pass_all, "0", "Expected 0.0, luck 0.0. 12 mistakes cost 316.7."),
+    (accept_second_and_fourth_hours, "+71", "Expected +71.0, luck 0.0. 16 mistakes cost 173.0."),
   )
 
-  Stdin.after(1s, " {keys}q")
+  sit_down(4, keys + "q")
   expect main() == 0
   expect closing_lines() == "{profit} after 1 round. For the same deals: --seed 4\n{second_line}\n"
 }
 
 test "a loss with no mistakes is put down to luck" {
   run_as_written()
-  Env.arguments = ["--seed", "32"]
-  Stdin.after(1s, " nnyyyynnnynyynynnyyynnynnynynn  mq")
+  sit_down(32, to_results(flawless_in_seed_32) + "mq")
   expect main() == 0
   expect closing_lines()
     == "-29 after 1 round. For the same deals: --seed 32\n"
@@ -203,8 +210,9 @@ test "a loss with no mistakes is put down to luck" {
 
 test "q in the score box quits at once, and prints the box's figures" {
   run_as_written()
-  Env.arguments = ["--seed", "6"]
-  Stdin.after(1s, " {"y".repeat(30)}  \ryyysqs {"y".repeat(27)}  s")
+  nearly_quit = "sqs" + space  // The second s does nothing, and Space declines.
+  second_round = "yyy" + nearly_quit + to_results("y".repeat(27))
+  sit_down(6, to_next_round(accept_all) + second_round + "s")
   Stdin.after(2s, "q")
   expect main() == 0 and Stdout.out.contains("Expected -11.2, luck +3.2.   ")
   expect closing_lines()
@@ -214,9 +222,8 @@ test "q in the score box quits at once, and prints the box's figures" {
 
 test "Ctrl-C in the score box exits with 130, and prints the box's figures" {
   run_as_written()
-  Env.arguments = ["--seed", "32"]
-  Stdin.after(1s, " nnyyyynnnynyynynnyyynnynnynynn  \rs")
-  Stdin.after(2s, "\x03")
+  sit_down(32, to_next_round(flawless_in_seed_32) + "s")
+  Stdin.after(2s, ctrl_c)
   expect main() == 130 and Stdout.out.contains("Expected +149.4, luck -178.4.   ")
   expect closing_lines()
     == "-29 after 1 round. For the same deals: --seed 32\n"
@@ -225,10 +232,10 @@ test "Ctrl-C in the score box exits with 130, and prints the box's figures" {
 
 test "looking at the score after every key changes nothing that's printed" {
   run_as_written()
-  Env.arguments = ["--seed", "6"]
-  look = "s" + each("s", " ", "\x1b")
-  keys = " {"y".repeat(30)}  mr\r{"y".repeat(30)}" + each("", " ", "  ")
-  Stdin.after(1s, keys.char_list().map(key => "{key}{look}").join(""))
+  look = "s" + each("s", space, escape)
+  first_round = to_results(accept_all) + "mr" + enter
+  keys = first_round + each(accept_all, to_turning_dice(accept_all), to_results(accept_all))
+  sit_down(6, look + keys.char_list().map(key => "{key}{look}").join(""))
   Stdin.after(2s, "q")
   expect main() == 0
   expect closing_lines()
@@ -239,21 +246,24 @@ test "looking at the score after every key changes nothing that's printed" {
 test "a hundred rounds add up" {
   set_time_limit(120s)  // It draws thousands of frames.
   run_as_written()
-  Env.arguments = ["--seed", "7"]
-  keys = "yn".repeat(15)
-  Stdin.after(1s, " " + "{keys}  \r".repeat(100) + "q")
-  expect main() == 0 and closing_lines().ends_with("--seed 7\n" + luck_line(7, 100, keys))
+  sit_down(7, to_next_round(accept_every_other).repeat(100) + "q")
+  expect main() == 0
+    and closing_lines().ends_with("--seed 7\n" + luck_line(7, 100, accept_every_other))
 }
 
-// Where a player may be in a round, and the keys that follow their answers to get there.
-table Place     | answered: Size | keys: Str {
-  start         | 0              | ""
-  last_offer    | 29             | ""
-  bell          | 30             | ""
-  turning       | 30             | " "
-  results       | 30             | "  "
-  replay        | 30             | "  r"
-  results_again | 30             | "  rr"
+// Where a player may be in a round.
+type Place = start | last_offer | bell | turning | results | replay | results_again
+
+fn to_place(place: Place, answers: Str) -> Text {
+  match place {
+    :start => ""
+    :last_offer => answers[..29]
+    :bell => answers
+    :turning => to_turning_dice(answers)
+    :results => to_results(answers)
+    :replay => to_replay(answers)
+    :results_again => to_replay(answers) + "r"
+  }
 }
 
 type Cover = uncovered | help | score_box | small_terminal
@@ -262,7 +272,7 @@ type WayOut = q | ctrl_c | term | int | hup | quit
 fn leave_after(time: Duration, way_out: WayOut) {
   match way_out {
     :q => Stdin.after(time, "qq")
-    :ctrl_c => Stdin.after(time, "\x03")
+    :ctrl_c => Stdin.after(time, ctrl_c)
     :term => Signals.after(time, :term)
     :int => Signals.after(time, :int)
     :hup => Signals.after(time, :hup)
@@ -279,16 +289,15 @@ test "however the player leaves, the score is that of every round whose bell has
   var rng = random.new(seed), answers = [false; 30]
   for edit answer in answers { answer = rng.chance(0.5) }
 
-  Env.arguments = ["--seed", "{seed}"]
-  Stdin.after(1s, " " + "{keys_for(answers)}  \r".repeat(earlier_rounds))
-  Stdin.after(2s, keys_for(answers[..place.answered]) + place.keys)
+  sit_down(seed, to_next_round(keys_for(answers)).repeat(earlier_rounds))
+  Stdin.after(2s, to_place(place, keys_for(answers)))
   if cover == :help { Stdin.after(3s, "?") }
   if cover == :score_box { Stdin.after(3s, "s") }
   if cover == :small_terminal { narrow_after(3s) }
   leave_after(4s, way_out)
   expect main() == if way_out is :q { 0 } else { 130 }
 
-  bells = earlier_rounds + place.answered / 30
+  bells = earlier_rounds + if place is :start | :last_offer { 0 } else { 1 }
   score = List.filled_by(bells, done => played(Deal.new(seed, done + 1), answers).profit()).sum()
   rounds = bells.with_noun("round", "rounds")
   expect closing_lines()
@@ -298,13 +307,13 @@ test "however the player leaves, the score is that of every round whose bell has
 
 // Plays one round, accepting everything, and returns the seed that's printed at the end.
 fn seed_of_a_sitting() -> Int {
-  Stdin.after(1s, " {"y".repeat(30)}  q")
+  Stdin.after(1s, space + to_results(accept_all) + "q")
   expect main() == 0
   seed = closing_lines().lines()[0].words().last()?.to_int() else panic("no seed was printed")
   profit = played(Deal.new(seed, 1), [true; 30]).profit()
   expect closing_lines()
     == "{signed(profit)} after 1 round. For the same deals: --seed {seed}\n"
-      + luck_line(seed, 1, "y".repeat(30))
+      + luck_line(seed, 1, accept_all)
   seed
 }
 

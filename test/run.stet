@@ -5,6 +5,13 @@ import settings
 import tasks
 import extra/tui
 
+// A script can't import the tests' names for these.
+const space: Text = " "
+const enter: Text = "\r"
+const right_arrow: Text = "\x1b[C"
+const accept_every_other = "yn".repeat(15)
+const to_next_round = accept_every_other + space + space + enter
+
 // Plays the program's output on `screen`, which is a terminal emulator, until that shows `text`.
 fn wait_for(terminal: net.Conn, edit screen: tui.Pane, text: Str) {
   while not screen.frame(0).text().contains(text) {
@@ -27,18 +34,18 @@ fn main() {
   terminal = Exec.stream(child, :input) else panic("it has no terminal")
   var screen = tui.Pane.new(80, 24, 0)
   wait_for(terminal, edit screen, "How to play")
-  terminal.add(" ".bytes)
+  terminal.add(space.bytes)
   wait_for(terminal, edit screen, "Offer 1 of 30")
-  terminal.add("yn".repeat(15).bytes)
+  terminal.add(accept_every_other.bytes)
   wait_for(terminal, edit screen, "The closing bell")
-  terminal.add(" ".bytes)
+  terminal.add(space.bytes)
   wait_for(terminal, edit screen, "Your profit")
-  terminal.add("r\x1b[C".bytes)
+  terminal.add("r{right_arrow}".bytes)
   wait_for(terminal, edit screen, "Replay 2 of 30")
-  terminal.add("r\r".bytes)
+  terminal.add("r{enter}".bytes)
   wait_for(terminal, edit screen, "Round 2")
   for round_number in 3..=101 {
-    terminal.add("{"yn".repeat(15)}  \r".bytes)
+    terminal.add(to_next_round.bytes)
     wait_for(terminal, edit screen, "Round {round_number}")
   }
 
