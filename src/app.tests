@@ -1,10 +1,8 @@
 // Before the reveal, two rounds with the same public record have to look the same.
 import random
-import extra/term_ui as ui
 import extra/tui
 import ./customer
-import ./helpers { Answers, Player, low_deal }
-import ./view
+import ./helpers { Answers, Player, keys_for, low_deal }
 
 // A game at the start of this deal, with the help closed and nothing scored in earlier rounds.
 pub fn game_at(dealt: Deal, round_number: Int = 1) -> App {
@@ -14,12 +12,11 @@ pub fn game_at(dealt: Deal, round_number: Int = 1) -> App {
 
 // Every screen up to the bell, with its colors.
 fn screens(dealt: Deal, answers: [Bool]) -> List<List<List<tui.Run>>> {
-  var app = game_at(dealt)
-  var session = ui.Session.new((80, 24))
-  keys: List<Text> = [""] + answers.map(yes => Text(if yes { "y" } else { "n" }))
-  keys.map(key => {
-    session.send_keys(key)
-    session.render((edit provider) => with ui.View = edit provider { view.show(edit app) }).runs()
+  var player = Player.at_deal(dealt)
+  first = player.frame().runs()
+  [first] + answers.map(answer => {
+    _ = player.press(keys_for([answer]))
+    player.frame().runs()
   })
 }
 

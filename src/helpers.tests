@@ -1,14 +1,24 @@
+// What the tests share: answers, a deal that's worked out by hand, and a player of the whole game.
+import random { Rng }
 import extra/term_ui as ui
 import extra/tui
 import ./app { App }
+import ./book { Entry }
 import ./customer { Mood, Motive, Need }
 import ./deal { Customer, Deal, visit_count }
-import ./keystrokes { space }
+import ./keystrokes { accept_first_hour, right_arrow, space }
+import ./odds { Odds, odds_at }
 import ./outcome { Outcome }
 import ./round { Round }
 import ./view
 
 pub type Answers = [Bool; visit_count]
+
+pub fn random_answers(edit rng: Rng) -> Answers {
+  var answers = [false; visit_count]
+  for edit answer in answers { answer = rng.chance(0.5) }
+  answers
+}
 
 pub fn keys_for(answers: [Bool]) -> Text {
   answers.map(yes => if yes { "y" } else { "n" }).join("")
@@ -18,6 +28,12 @@ pub fn played(dealt: Deal, answers: Answers) -> Outcome {
   var current = Round.new(dealt)
   for is_accepted in answers { current.answer(is_accepted) }
   current.outcome() else panic("the bell should have rung")
+}
+
+// The game's odds at the last offer in `record`.
+pub fn odds_of_last(record: [Entry]) -> Odds {
+  latest = record[record.size - 1]
+  odds_at(record[..record.size - 1], latest.seat, latest.offer)
 }
 
 fn calm(name: Str, motive: Motive) -> Customer { Customer { name, motive, moods: [Mood {}; 5] } }
@@ -43,6 +59,11 @@ pub fn low_round(answers: Str) -> Round {
   var current = Round.new(low_deal())
   for answer in answers.chars { current.answer(answer == 'y') }
   current
+}
+
+// The low deal, if the player accepts the first hour's offers and no others.
+pub fn first_hour_outcome() -> Outcome {
+  low_round(accept_first_hour).outcome() else panic("the bell has rung")
 }
 
 // What a view draws, with each run of spaces squeezed to one.
@@ -91,6 +112,17 @@ pub fn Player.press(edit self, keys: Str) -> Text {
 
 pub fn Player.frame(edit self) -> tui.Frame {
   @session.render((edit provider) => with ui.View = edit provider { view.show(edit @app) })
+}
+
+// Returns the screen once it's time for the next die to turn.
+pub fn Player.wait_for_die(edit self) -> Text {
+  @session.advance(450ms)
+  @press("")
+}
+
+// Opens the replay from the results, and returns each step's screen. It's left at the last step.
+pub fn Player.replay_screens(edit self) -> List<Text> {
+  List.filled_by(visit_count, step => @press(if step == 0 { "r" } else { right_arrow }))
 }
 
 // Sends the event and lets a moment pass. A player who quits sits down again at the same game.

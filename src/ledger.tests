@@ -5,9 +5,11 @@ import random
 import ./book { Entry, Offer }
 import ./customer { Kind, Mood, Motive, Need }
 import ./deal { Deal }
-import ./helpers { Answers, Player, low_deal, played, reason_on, squeezed }
-import ./keystrokes { enter, right_arrow, space }
-import ./odds { Odds, odds_at }
+import ./helpers {
+  Answers, Player, low_deal, odds_of_last, played, random_answers, reason_on, squeezed,
+}
+import ./keystrokes { enter, space }
+import ./odds { Odds }
 import ./round { Round }
 
 // `bought` is from the player's side, and is negative for a sale.
@@ -46,7 +48,7 @@ fn signed(number: Int) -> Text {
 
 // What could be known at the last of these notes.
 fn latest_odds(notes: [Note], dealt: Deal) -> Odds {
-  record = notes.map(note => Entry {
+  odds_of_last(notes.map(note => Entry {
     seat: dealt.customers.find_where(it => it.name == note.name) else panic("they have a seat"),
     offer: Offer {
       side: if note.bought > 0 { :sell } else { :buy },
@@ -54,10 +56,7 @@ fn latest_odds(notes: [Note], dealt: Deal) -> Odds {
       price: note.price,
     },
     is_accepted: note.is_accepted,
-  })
-
-  latest = record[record.size - 1]
-  odds_at(record[..record.size - 1], latest.seat, latest.offer)
+  }))
 }
 
 // The worth and the cost are in tenths. Only a mistake has a cost.
@@ -349,8 +348,7 @@ fn check_round(
     check_header(screen, held(notes), round_number, bank)
     check_trading(screen, notes, none, dealt)
     check_dice(screen, turned, dealt)
-    player.session.advance(450ms)
-    screen = player.press("")
+    screen = player.wait_for_die()
   }
 
   new_bank = bank + profit(notes, dealt.dice.sum())
@@ -359,10 +357,9 @@ fn check_round(
   check_results(screen, notes, dealt)
   judged = judgments(notes, dealt)
   check_score(screen, notes, judged, dealt.dice.sum())
-  for step in 0..30 {
-    screen = player.press(if step == 0 { "r" } else { right_arrow })
-    expect squeezed(screen).contains(header) and not screen.contains("…")
-    check_replay(screen, notes[..step + 1], judged, dealt)
+  for step, replayed in player.replay_screens() {
+    expect squeezed(replayed).contains(header) and not replayed.contains("…")
+    check_replay(replayed, notes[..step + 1], judged, dealt)
   }
 
   _ = player.press("r")
@@ -382,12 +379,8 @@ fn check_sitting(seed: Int, rounds: [Answers], first_round: Int = 1) {
 
 test "every figure agrees with the player's own ledger" (seed: Int) {
   set_time_limit(120s)  // A thorough run draws many thousands of frames.
-  var rng = random.new(seed), rounds = [[false; 30]; 3]
-  for edit answers in rounds {
-    for edit answer in answers { answer = rng.chance(0.5) }
-  }
-
-  check_sitting(seed, rounds)
+  var rng = random.new(seed)
+  check_sitting(seed, List.filled_by(3, _ => random_answers(edit rng)))
 }
 
 test "the figures agree when the player accepts everything, or nothing" {

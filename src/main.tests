@@ -4,7 +4,7 @@ import sockets { FakeSignals }
 import system { FakeEnv, FakeLog, FakeStdin, FakeStdout }
 import unix { FakeTerminal }
 import ./deal { Deal }
-import ./helpers { keys_for, played }
+import ./helpers { keys_for, played, random_answers }
 import ./keystrokes {
   accept_all, accept_all_but_last, accept_every_other, accept_second_and_fourth_hours, ctrl_c,
   enter, escape, flawless_in_seed_32, pass_all, space, to_next_round, to_replay, to_results,
@@ -286,8 +286,8 @@ test "however the player leaves, the score is that of every round whose bell has
   (earlier_rounds, place) = (each(0, 2), each(Place.all))
   (cover, way_out) = (each(Cover.all), each(WayOut.all))
   seed = Int(way_out)
-  var rng = random.new(seed), answers = [false; 30]
-  for edit answer in answers { answer = rng.chance(0.5) }
+  var rng = random.new(seed)
+  answers = random_answers(edit rng)
 
   sit_down(seed, to_next_round(keys_for(answers)).repeat(earlier_rounds))
   Stdin.after(2s, to_place(place, keys_for(answers)))

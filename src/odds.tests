@@ -2,12 +2,7 @@ import random
 import ./customer { Kind, Mood, Need }
 import ./deal { Deal }
 import ./dice { Dice, Glimpse, glimpse_of }
-import ./helpers { low_deal, played }
-
-fn odds_of_last(record: [Entry]) -> Odds {
-  latest = record[record.size - 1]
-  odds_at(record[..record.size - 1], latest.seat, latest.offer)
-}
+import ./helpers { low_deal, odds_of_last, played, random_answers }
 
 test "the odds move with each offer" {
   record = played(Deal.new(2, 1), [true; 30]).book.entries
@@ -115,8 +110,8 @@ fn check_against_model(record: [Entry]) {
 test "the odds are those of a model that tries every deal" {
   set_time_limit(120s)
   step = each(0..30)
-  var rng = random.new(step), answers = [false; 30]
-  for edit answer in answers { answer = rng.chance(0.5) }
+  var rng = random.new(step)
+  answers = random_answers(edit rng)
   check_against_model(played(Deal.new(step, 1), answers).book.entries[..step + 1])
 }
 

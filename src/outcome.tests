@@ -1,9 +1,7 @@
-import ./helpers { Answers, low_deal, played }
+import ./helpers { Answers, first_hour_outcome, played }
 
 test "the first hour's trades, worked out by hand" {
-  var answers = [false; 30]
-  for visit in 0..6 { answers[visit] = true }
-  outcome = played(low_deal(), answers)
+  outcome = first_hour_outcome()
 
   // They sell 3 at 19, buy 2 at 22, sell 1 at 21, buy 1 at 21, sell 1 at 20 and buy 3 at 22.
   expect List.filled_by(6, seat => outcome.earned_from_seat(seat, 30)) == [-9, 12, -5, 5, -4, 18]

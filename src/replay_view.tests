@@ -1,13 +1,12 @@
 import ./board_view
-import ./helpers { Player, drawn, low_round, reason_on, squeezed }
+import ./helpers { Player, drawn, first_hour_outcome, reason_on, squeezed }
 import ./keystrokes {
-  accept_all, accept_first_hour, accept_second_and_fourth_hours, pass_all, right_arrow, to_results,
+  accept_all, accept_first_hour, accept_second_and_fourth_hours, pass_all, to_results,
 }
 import ./verdict { judge }
 
-// The player accepts the first hour's offers, and no others.
 fn replay_at(step: Step) -> Text {
-  outcome = low_round(accept_first_hour).outcome() else panic("the bell has rung")
+  outcome = first_hour_outcome()
   verdicts = judge(outcome.book.entries)
   drawn((edit provider) => with ui.View = edit provider {
     show(outcome, step, verdicts[step])
@@ -68,7 +67,7 @@ test "the board and the earnings stop at the step that's shown" {
 fn replay_screens(seed: Int, answers: Str) -> List<Text> {
   var player = Player.new(seed)
   _ = player.press(to_results(answers))
-  List.filled_by(30, step => player.press(if step == 0 { "r" } else { right_arrow }))
+  player.replay_screens()
 }
 
 const wanted_more: Text = "You had traded, so they wanted more."

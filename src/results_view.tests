@@ -1,10 +1,8 @@
-import ./helpers { drawn, low_round }
-import ./keystrokes { accept_first_hour }
+import ./helpers { drawn, first_hour_outcome }
 import ./verdict { judge }
 
-// The player accepts the first hour's offers, and no others.
 fn results(guesses: Guesses) -> Text {
-  outcome = low_round(accept_first_hour).outcome() else panic("the bell has rung")
+  outcome = first_hour_outcome()
   drawn((edit provider) => with ui.View = edit provider {
     summary(outcome, Score.new(outcome.profit(), judge(outcome.book.entries)))
     who_knew_what(outcome, guesses)

@@ -109,8 +109,7 @@ test "from the bell to the last die, the box has only the earlier rounds, and sa
     expect screen.count("│ ? │") == hidden
     check_box(screen, before + [pending_note])
     _ = player.press("s")
-    player.session.advance(450ms)
-    _ = player.press("")
+    _ = player.wait_for_die()
   }
 
   screen = player.press("s")

@@ -40,8 +40,7 @@ test "the dice turn one at a time" {
   var player = Player.new()
   _ = player.press(to_turning_dice(accept_all))
   for hidden in reverse 0..6 {
-    player.session.advance(time_per_die)
-    screen = player.press("")
+    screen = player.wait_for_die()
     expect screen.count("│ ? │") == hidden
     expect screen.contains("Your profit") == (hidden == 0)
   }
@@ -91,10 +90,7 @@ test "no measure shows until the last die has turned" {
   var player = Player.new(6), screens = List<Text>()
   screens.push(player.press(each("", to_next_round(accept_all))))
   for key in to_turning_dice(accept_all).chars { screens.push(player.press("{key}")) }
-  for _ in 0..5 {
-    player.session.advance(time_per_die)
-    screens.push(player.press(""))
-  }
+  for _ in 0..5 { screens.push(player.wait_for_die()) }
 
   for screen in screens { check_no_measure(screen) }
 }
@@ -119,7 +115,7 @@ test "in any round, nothing but the dice changes from the bell to the last die" 
   for hidden in reverse 1..=6 {
     expect player.press("").count("│ ? │") == hidden
     expect all_but_dice_and_keys(edit player) == at_bell
-    player.session.advance(time_per_die)
+    _ = player.wait_for_die()
   }
 }
 
@@ -130,7 +126,7 @@ test "a fifth round's measures wait for its last die" {
     screen = player.press("")
     expect screen.contains("Round 5   Bank -368\n")
     check_no_measure(screen)
-    player.session.advance(time_per_die)
+    _ = player.wait_for_die()
   }
 
   shown = squeezed(player.press(""))
@@ -178,19 +174,19 @@ test "the replay steps both ways, stops at its ends, and changes nothing" {
 
 test "the replay shows the dice as each customer saw them" {
   var player = Player.new()
-  var screen = player.press(to_replay(accept_all))
-  outcome = player.app.outcome()
-  for entry in outcome.book.entries {
+  _ = player.press(to_results(accept_all))
+  (outcome, screens) = (player.app.outcome(), player.replay_screens())
+  for step, entry in outcome.book.entries {
     faces =
       outcome.deal.glimpse(entry.seat).map(die => if die is some(face) { "{face}" } else { "?" })
-    expect screen.contains(faces.join(" │ │ "))
-    screen = player.press(right_arrow)
+    expect screens[step].contains(faces.join(" │ │ "))
   }
 }
 
 test "the replay judges each answer, and its board marks the mistakes so far" {
-  var player = Player.new(2), shown = ""
+  var player = Player.new(2)
   _ = player.press(to_results(accept_all))
+  screens = player.replay_screens().map(screen => squeezed(screen))
   steps = [
     ("Hugo, forced: BUY 3 at 23", "22.5", 42, "+1.5 Not a mistake"),
     ("Nils, forced: SELL 4 at 19", "20.3", 39, "+5.2 Not a mistake"),
@@ -202,12 +198,12 @@ test "the replay judges each answer, and its board marks the mistakes so far" {
   ]
 
   for step, (offer, fair_value, chance, worth) in steps {
-    shown = squeezed(player.press(if step == 0 { "r" } else { right_arrow }))
+    shown = screens[step]
     expect shown.contains("│ {offer} │") and shown.contains("│ Worth {worth} │")
     expect shown.contains("│ Fair value {fair_value} Insider chance {chance}% │")
   }
 
-  marked = shown.words().filter(word => word.contains("@") and word.contains("✗"))
+  marked = screens[steps.size - 1].words().filter(word => word.contains("@") and word.contains("✗"))
   expect marked == ["✓S2@21✗", "✓S3@18!!!✗", "✓S4@20!✗"]
 }
 
@@ -340,14 +336,10 @@ test "quitting asks up to the last offer, and not at the bell or while the dice 
 test "the dice wait behind the help" {
   var player = Player.new()
   covered = player.press(to_turning_dice(accept_all) + "?")
-  for _ in 0..6 {
-    player.session.advance(time_per_die)
-    expect player.press("") == covered
-  }
+  for _ in 0..6 { expect player.wait_for_die() == covered }
 
   _ = player.press(space)
-  player.session.advance(time_per_die)
-  expect player.press("").count("│ ? │") == 5
+  expect player.wait_for_die().count("│ ? │") == 5
 }
 
 // Covers the game with each overlay in turn, and then with a terminal that's too small.
@@ -512,7 +504,5 @@ test "whatever is pressed, nothing is cut off the screen" (
 test "every step of a replay fits on the screen" (seed: Int, answers: Answers) {
   var player = Player.new(seed)
   expect not player.press(to_results(keys_for(answers))).contains("…")
-  for step in 0..30 {
-    expect not player.press(if step == 0 { "r" } else { right_arrow }).contains("…")
-  }
+  for screen in player.replay_screens() { expect not screen.contains("…") }
 }
