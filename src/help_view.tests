@@ -3,7 +3,7 @@ import ./book { Entry }
 import ./customer { Mood }
 import ./deal { Deal }
 import ./helpers { Answers, Player, played, squeezed }
-import ./keystrokes { accept_all, space }
+import ./keystrokes { accept_all, accept_second_and_fourth_hours, pass_all, space, to_turning_dice }
 
 // What a player sees before they press any key.
 fn first_screen() -> Text {
@@ -92,4 +92,52 @@ test "every customer does what the help says of their kind" (seed: Int, answers:
       :follower => check_follower(help, record, seat)
     }
   }
+}
+
+test "the help fits, and no trade is made behind it" {
+  var player = Player.new()
+  before = player.press("yn")
+  screen = player.press("?yn1")
+  expect screen.contains("so look for patterns.") and not screen.contains("…")
+  expect player.press(space) == before
+}
+
+test "the help explains fair value, mistakes and luck" {
+  var player = Player.new()
+  shown = squeezed(player.press("?"))
+  expect shown.contains("│ Fair value is the total ") and shown.contains("│ Mistakes are answers ")
+  expect shown.contains("│ Luck is your profit, less what your trades were worth at fair value. │")
+}
+
+test "the dice wait behind the help" {
+  var player = Player.new()
+  covered = player.press(to_turning_dice(accept_all) + "?")
+  for _ in 0..6 { expect player.wait_for_die() == covered }
+
+  _ = player.press(space)
+  expect player.wait_for_die().count("│ ? │") == 5
+}
+
+test "on the board, a keen insider grows with the first two trades, whenever they come" {
+  (keys, offers) = each(
+    (accept_all, ["✓S3", "✓S4", "✓S6", "✓S6", "✓S5"]),
+    (pass_all, ["·S3", "·S3", "·S4", "·S4", "·S3"]),
+    (accept_second_and_fourth_hours, ["·S3", "✓S3", "·S5", "✓S5", "·S5"]),
+  )
+
+  var player = Player.new(4)
+  row = player.press(keys).lines().last_where(it => it.contains(" Mabel "))
+    else panic("Mabel isn't on the board")
+  expect row.words().filter(word => word.contains("@")).map(cell => cell.cut('@').0) == offers
+}
+
+test "the help says that a follower leaves their own offer out" {
+  var player = Player.new(4)
+  expect player.press("n".repeat(19)).contains("Greta wants to SELL")
+
+  // Buyers lead the last three offers by 5 lots, but one of those bids was Greta's.
+  latest = player.app.round.book.entries.last_items(3)
+  expect latest.sum(entry => entry.offer.side.sign * entry.offer.lots) == 5
+  expect Deal.new(4, 1).customers.any(it => it.name == "Greta" and it.motive is :follower)
+  expect player.press("?").contains("the others' last three offers")
 }

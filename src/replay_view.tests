@@ -1,7 +1,9 @@
 import ./board_view
 import ./helpers { Player, drawn, first_hour_outcome, reason_on, squeezed }
 import ./keystrokes {
-  accept_all, accept_first_hour, accept_second_and_fourth_hours, pass_all, to_results,
+  accept_all, accept_every_other, accept_first_hour, accept_second_and_fourth_hours, end,
+  flawless_in_seed_32, home, left_arrow, pass_all, right_arrow, space, to_next_round, to_results,
+  to_turning_dice,
 }
 import ./verdict { judge }
 
@@ -142,4 +144,110 @@ test "a row of the longest offers keeps them apart, and apart from what they mad
 test "running totals of four digits are apart from their labels" {
   expect squeezed(replay_screens(10646855, accept_all)[29])
     .contains("\nEarned so far insider -1420 forced -420 follower -247 in all -2087\n")
+}
+
+test "the replay steps both ways, stops at its ends, and changes nothing" {
+  var player = Player.new()
+  before = player.press(to_results(accept_every_other))
+  expect player.press("r" + left_arrow).contains("Replay 1 of 30")
+  expect player.press(right_arrow.repeat(3) + left_arrow + "yn1" + space).contains("Replay 3 of 30")
+  expect player.press(end + right_arrow).contains("Replay 30 of 30")
+  expect player.press(home).contains("Replay 1 of 30")
+  expect player.press("r") == before
+}
+
+test "the replay shows the dice as each customer saw them" {
+  var player = Player.new()
+  _ = player.press(to_results(accept_all))
+  (outcome, screens) = (player.app.outcome(), player.replay_screens())
+  for step, entry in outcome.book.entries {
+    faces =
+      outcome.deal.glimpse(entry.seat).map(die => if die is some(face) { "{face}" } else { "?" })
+    expect screens[step].contains(faces.join(" │ │ "))
+  }
+}
+
+test "the replay judges each answer, and its board marks the mistakes so far" {
+  var player = Player.new(2)
+  _ = player.press(to_results(accept_all))
+  screens = player.replay_screens().map(screen => squeezed(screen))
+  steps = [
+    ("Hugo, forced: BUY 3 at 23", "22.5", 42, "+1.5 Not a mistake"),
+    ("Nils, forced: SELL 4 at 19", "20.3", 39, "+5.2 Not a mistake"),
+    ("Keiko, insider: SELL 1 at 21", "20.2", 23, "-0.8 Not a mistake"),
+    ("Ada, insider: SELL 3 at 18", "15.7", 100, "-6.9 ✗ Mistake, cost 6.9"),
+    ("Odile, forced: BUY 1 at 22", "16.0", 17, "+6.0 Not a mistake"),
+    ("Rosa, follower: SELL 2 at 21", "16.6", 28, "-8.8 ✗ Mistake, cost 8.8"),
+    ("Nils, forced: SELL 4 at 20", "18.5", 0, "-6.0 ✗ Mistake, cost 6.0"),
+  ]
+
+  for step, (offer, fair_value, chance, worth) in steps {
+    shown = screens[step]
+    expect shown.contains("│ {offer} │") and shown.contains("│ Worth {worth} │")
+    expect shown.contains("│ Fair value {fair_value} Insider chance {chance}% │")
+  }
+
+  marked = screens[steps.size - 1].words().filter(word => word.contains("@") and word.contains("✗"))
+  expect marked == ["✓S2@21✗", "✓S3@18!!!✗", "✓S4@20!✗"]
+}
+
+// The rest are about m, the key that goes to a mistake.
+test "m goes through the mistakes from the costliest, and round again" {
+  var player = Player.new(2)
+  results = player.press(to_results(accept_all))
+  for step in [6, 21, 27, 4, 20, 15, 23, 30, 7, 11, 12, 22, 25, 26, 16, 13, 6] {
+    expect player.press("m").contains("Replay {step} of 30")
+  }
+
+  expect player.press(left_arrow + "M").contains("Replay 6 of 30")
+  expect player.press(right_arrow + "m").contains("Replay 11 of 30")
+  expect player.press("r") == results
+}
+
+test "a pass can be the costliest mistake" {
+  var player = Player.new(2)
+  shown = squeezed(player.press(to_results(pass_all) + "m"))
+  expect shown.contains("Replay 17 of 30") and shown.contains("Hugo, forced: BUY 4 at 25")
+  expect shown.contains("│ Fair value 17.0 Insider chance 0% │")
+  expect shown.contains("│ Worth +32.0 ✗ Mistake, cost 32.0 │")
+}
+
+test "equal costs go in the order of their offers, and a trade that won can be a mistake" {
+  var player = Player.new(7)
+  _ = player.press(to_results(accept_all))
+  for (step, cost) in [(24, "2.0"), (26, "2.0"), (4, "1.8"), (25, "1.0")] {
+    shown = squeezed(player.press("m"))
+    expect shown.contains("Replay {step} of 30") and shown.contains("Mistake, cost {cost} │")
+    if step == 4 { expect shown.contains(" = +15 │") }
+  }
+
+  shown = squeezed(player.press(left_arrow.repeat(7)))
+  expect shown.contains("Replay 18 of 30") and shown.contains("│ Cleo, ")
+  expect shown.contains("SELL 3 at 20 │") and shown.contains("│ Fair value 20.6 ")
+  expect shown.contains("│ Worth +1.8 Not a mistake │")
+}
+
+test "m is listed with where it goes, and leaves room for the other keys" {
+  var player = Player.new(7)
+  expect player.press(to_results(accept_all))
+    .ends_with("  r replay  m worst mistake  enter next round  s score  ? help  q quit")
+  for (keys, label) in [("r", "worst"), ("m", "next"), ("mmm", "worst")] {
+    expect player.press(keys)
+      .ends_with("  ←/→ step  home/end jump  m {label} mistake  r back  s score  ? help  q quit")
+  }
+}
+
+test "with no mistakes, and on other screens, m does nothing and isn't listed" {
+  (seed, keys) = each(
+    (32, to_results(flawless_in_seed_32) + each("", "r")),
+    (6, to_results(accept_all) + each("?", "r?")),
+    (
+      6,
+      each("", to_next_round(accept_all)) + each("", "yq", accept_all, to_turning_dice(accept_all)),
+    ),
+  )
+
+  var player = Player.new(seed)
+  (screen, before) = (player.press(keys), copy player.app)
+  expect not screen.contains(" m ") and player.press("mM") == screen and player.app == before
 }

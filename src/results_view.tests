@@ -1,4 +1,5 @@
-import ./helpers { drawn, first_hour_outcome }
+import ./helpers { Player, drawn, first_hour_outcome, squeezed }
+import ./keystrokes { accept_all, flawless_in_seed_32, pass_all, to_results }
 import ./verdict { judge }
 
 fn results(guesses: Guesses) -> Text {
@@ -36,4 +37,20 @@ test "each guess is marked, and the right ones are counted" (guesses: Guesses) {
   }
 
   expect shown.contains("You read {right} of 6")
+}
+
+test "the results say how much was luck, and what the mistakes cost" {
+  (seed, keys, profit, split, mistakes) = each(
+    (2, accept_all, "-57", "Expected +14.5 Luck -71.5", "16 mistakes cost 92.0"),
+    (2, pass_all, "0", "Expected 0.0 Luck 0.0", "13 mistakes cost 224.0"),
+    (191, accept_all, "+320", "Expected -64.9 Luck +384.9", "20 mistakes cost 72.8"),
+    (32, flawless_in_seed_32, "-29", "Expected +149.4 Luck -178.4", "No mistakes"),
+    (7, accept_all, "+137", "Expected +60.6 Luck +76.4", "4 mistakes cost 6.8"),
+  )
+
+  var player = Player.new(seed)
+  guesses = each("", "122333")  // They make no difference.
+  shown = squeezed(player.press(guesses + to_results(keys)))
+  expect shown.contains("│ Your profit {profit} │") and shown.contains("│ {split} │")
+  expect shown.contains("│ {mistakes} │") and not shown.contains("winners")
 }

@@ -1,8 +1,8 @@
 // These tests open the box by its key, in the whole game.
 import ./helpers { Answers, Player, keys_for }
 import ./keystrokes {
-  accept_all, accept_all_but_last, accept_every_other, enter, escape, flawless_in_seed_32,
-  right_arrow, space, to_next_round, to_results,
+  accept_all, accept_all_but_last, accept_every_other, end, enter, escape, flawless_in_seed_32,
+  page_down, right_arrow, space, to_each_phase, to_next_round, to_results,
 }
 
 const pending_note: Text = "This round is added after the reveal."
@@ -142,4 +142,45 @@ test "the box adds up each round's results, and its Expected and luck make its p
     expect figure_after(shown, "Expected") + figure_after(shown, "luck") == profit
     _ = player.press("s" + enter)
   }
+}
+
+test "s is listed in every phase, and closing its box does nothing else" {
+  var player = Player.new()
+  (screen, before) = (player.press(to_each_phase()), copy player.app)
+  expect screen.contains("  s score  ")
+  expect player.press("s").contains("Score so far")
+  expect player.press(each("s", space, escape)) == screen and player.app == before
+}
+
+test "no other key does anything in the box, even one that's typed along with the s" {
+  var player = Player.new()
+  _ = player.press(to_each_phase())
+  var looker = copy player
+  opened = looker.press("s")
+  for key in ["y", "n", "1", "m", "r", "?", enter, "\t", right_arrow, end, page_down] {
+    var other = copy player
+    expect other.press("s{key}") == opened and other.app == looker.app
+  }
+}
+
+test "whatever else covers the game, s does nothing and isn't listed" {
+  var player = Player.new()
+  _ = player.press("yn")
+  match each("?", "q", none) {
+    some(key) => _ = player.press(key)
+    none => player.session.resize((79, 24))
+  }
+
+  (screen, before) = (player.press(""), copy player.app)
+  expect not screen.contains("s score") and player.press("s") == screen and player.app == before
+}
+
+test "the box waits, unseen, while the terminal is too small" {
+  var player = Player.new()
+  opened = player.press("ys")
+  player.session.resize(each((79, 24), (80, 23)))
+  screen = player.press(each("", "s", space, escape))
+  expect screen.contains("at least 80 by 24") and not screen.contains("Score so far")
+  player.session.resize((80, 24))
+  expect player.press("") == opened
 }

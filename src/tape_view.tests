@@ -1,4 +1,5 @@
-import ./helpers { Answers, drawn, low_round, played }
+import ./helpers { Answers, Player, drawn, low_round, played }
+import ./keystrokes { pass_all, to_replay }
 
 fn tape(current: Round, total: Total?) -> Text {
   waiting = current.visit().map(it => Entry { seat: it.seat, offer: it.offer, is_accepted: false })
@@ -24,4 +25,9 @@ test "every offer that's dealt is on the tape" (seed: Int, answers: Answers) {
   outcome = played(deal.Deal.new(seed, 1), answers)
   expect outcome.book.entries.all(entry => bottom_price <= entry.offer.price <= top_price)
   expect Set.of(outcome.deal.customers.map(person => person.name[0])).size == 6
+}
+
+test "the replay's tape doesn't show a pass as a trade" {
+  var player = Player.new()  // Ada comes first, and bids 21.
+  expect player.press(to_replay(pass_all)).contains("│21 a·")
 }

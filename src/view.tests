@@ -2,9 +2,8 @@
 import ./deal { Deal }
 import ./helpers { Answers, Player, keys_for, played, squeezed }
 import ./keystrokes {
-  accept_all, accept_all_but_last, accept_every_other, accept_second_and_fourth_hours, end, enter,
-  escape, flawless_in_seed_32, home, left_arrow, page_down, pass_all, right_arrow, space,
-  to_each_phase, to_next_round, to_replay, to_results, to_turning_dice,
+  accept_all, accept_all_but_last, end, enter, pass_all, right_arrow, space, to_each_phase,
+  to_next_round, to_results, to_turning_dice,
 }
 
 test "y accepts, n passes, and the profit goes in the bank" (seed: Int, answers: Answers) {
@@ -59,22 +58,6 @@ test "at the bell, the bank on the screen has only the earlier rounds" {
   var loser = Player.new(2), winner = Player.new(6)
   expect loser.press(accept_all).contains("Bank 0\n")
   expect winner.press(to_next_round(accept_all) + accept_all).contains("Bank +207\n")
-}
-
-test "the results say how much was luck, and what the mistakes cost" {
-  (seed, keys, profit, split, mistakes) = each(
-    (2, accept_all, "-57", "Expected +14.5 Luck -71.5", "16 mistakes cost 92.0"),
-    (2, pass_all, "0", "Expected 0.0 Luck 0.0", "13 mistakes cost 224.0"),
-    (191, accept_all, "+320", "Expected -64.9 Luck +384.9", "20 mistakes cost 72.8"),
-    (32, flawless_in_seed_32, "-29", "Expected +149.4 Luck -178.4", "No mistakes"),
-    (7, accept_all, "+137", "Expected +60.6 Luck +76.4", "4 mistakes cost 6.8"),
-  )
-
-  var player = Player.new(seed)
-  guesses = each("", "122333")  // They make no difference.
-  shown = squeezed(player.press(guesses + to_results(keys)))
-  expect shown.contains("│ Your profit {profit} │") and shown.contains("│ {split} │")
-  expect shown.contains("│ {mistakes} │") and not shown.contains("winners")
 }
 
 fn check_no_measure(screen: Str) {
@@ -162,155 +145,6 @@ test "guesses are fixed by the reveal, and cleared for the next round" {
   expect player.app.guesses[0] is none
 }
 
-test "the replay steps both ways, stops at its ends, and changes nothing" {
-  var player = Player.new()
-  before = player.press(to_results(accept_every_other))
-  expect player.press("r" + left_arrow).contains("Replay 1 of 30")
-  expect player.press(right_arrow.repeat(3) + left_arrow + "yn1" + space).contains("Replay 3 of 30")
-  expect player.press(end + right_arrow).contains("Replay 30 of 30")
-  expect player.press(home).contains("Replay 1 of 30")
-  expect player.press("r") == before
-}
-
-test "the replay shows the dice as each customer saw them" {
-  var player = Player.new()
-  _ = player.press(to_results(accept_all))
-  (outcome, screens) = (player.app.outcome(), player.replay_screens())
-  for step, entry in outcome.book.entries {
-    faces =
-      outcome.deal.glimpse(entry.seat).map(die => if die is some(face) { "{face}" } else { "?" })
-    expect screens[step].contains(faces.join(" │ │ "))
-  }
-}
-
-test "the replay judges each answer, and its board marks the mistakes so far" {
-  var player = Player.new(2)
-  _ = player.press(to_results(accept_all))
-  screens = player.replay_screens().map(screen => squeezed(screen))
-  steps = [
-    ("Hugo, forced: BUY 3 at 23", "22.5", 42, "+1.5 Not a mistake"),
-    ("Nils, forced: SELL 4 at 19", "20.3", 39, "+5.2 Not a mistake"),
-    ("Keiko, insider: SELL 1 at 21", "20.2", 23, "-0.8 Not a mistake"),
-    ("Ada, insider: SELL 3 at 18", "15.7", 100, "-6.9 ✗ Mistake, cost 6.9"),
-    ("Odile, forced: BUY 1 at 22", "16.0", 17, "+6.0 Not a mistake"),
-    ("Rosa, follower: SELL 2 at 21", "16.6", 28, "-8.8 ✗ Mistake, cost 8.8"),
-    ("Nils, forced: SELL 4 at 20", "18.5", 0, "-6.0 ✗ Mistake, cost 6.0"),
-  ]
-
-  for step, (offer, fair_value, chance, worth) in steps {
-    shown = screens[step]
-    expect shown.contains("│ {offer} │") and shown.contains("│ Worth {worth} │")
-    expect shown.contains("│ Fair value {fair_value} Insider chance {chance}% │")
-  }
-
-  marked = screens[steps.size - 1].words().filter(word => word.contains("@") and word.contains("✗"))
-  expect marked == ["✓S2@21✗", "✓S3@18!!!✗", "✓S4@20!✗"]
-}
-
-test "m goes through the mistakes from the costliest, and round again" {
-  var player = Player.new(2)
-  results = player.press(to_results(accept_all))
-  for step in [6, 21, 27, 4, 20, 15, 23, 30, 7, 11, 12, 22, 25, 26, 16, 13, 6] {
-    expect player.press("m").contains("Replay {step} of 30")
-  }
-
-  expect player.press(left_arrow + "M").contains("Replay 6 of 30")
-  expect player.press(right_arrow + "m").contains("Replay 11 of 30")
-  expect player.press("r") == results
-}
-
-test "a pass can be the costliest mistake" {
-  var player = Player.new(2)
-  shown = squeezed(player.press(to_results(pass_all) + "m"))
-  expect shown.contains("Replay 17 of 30") and shown.contains("Hugo, forced: BUY 4 at 25")
-  expect shown.contains("│ Fair value 17.0 Insider chance 0% │")
-  expect shown.contains("│ Worth +32.0 ✗ Mistake, cost 32.0 │")
-}
-
-test "equal costs go in the order of their offers, and a trade that won can be a mistake" {
-  var player = Player.new(7)
-  _ = player.press(to_results(accept_all))
-  for (step, cost) in [(24, "2.0"), (26, "2.0"), (4, "1.8"), (25, "1.0")] {
-    shown = squeezed(player.press("m"))
-    expect shown.contains("Replay {step} of 30") and shown.contains("Mistake, cost {cost} │")
-    if step == 4 { expect shown.contains(" = +15 │") }
-  }
-
-  shown = squeezed(player.press(left_arrow.repeat(7)))
-  expect shown.contains("Replay 18 of 30") and shown.contains("│ Cleo, ")
-  expect shown.contains("SELL 3 at 20 │") and shown.contains("│ Fair value 20.6 ")
-  expect shown.contains("│ Worth +1.8 Not a mistake │")
-}
-
-test "m is listed with where it goes, and leaves room for the other keys" {
-  var player = Player.new(7)
-  expect player.press(to_results(accept_all))
-    .ends_with("  r replay  m worst mistake  enter next round  s score  ? help  q quit")
-  for (keys, label) in [("r", "worst"), ("m", "next"), ("mmm", "worst")] {
-    expect player.press(keys)
-      .ends_with("  ←/→ step  home/end jump  m {label} mistake  r back  s score  ? help  q quit")
-  }
-}
-
-test "with no mistakes, and on other screens, m does nothing and isn't listed" {
-  (seed, keys) = each(
-    (32, to_results(flawless_in_seed_32) + each("", "r")),
-    (6, to_results(accept_all) + each("?", "r?")),
-    (
-      6,
-      each("", to_next_round(accept_all)) + each("", "yq", accept_all, to_turning_dice(accept_all)),
-    ),
-  )
-
-  var player = Player.new(seed)
-  (screen, before) = (player.press(keys), copy player.app)
-  expect not screen.contains(" m ") and player.press("mM") == screen and player.app == before
-}
-
-test "the replay's tape doesn't show a pass as a trade" {
-  var player = Player.new()  // Ada comes first, and bids 21.
-  expect player.press(to_replay(pass_all)).contains("│21 a·")
-}
-
-test "the help fits, and no trade is made behind it" {
-  var player = Player.new()
-  before = player.press("yn")
-  screen = player.press("?yn1")
-  expect screen.contains("so look for patterns.") and not screen.contains("…")
-  expect player.press(space) == before
-}
-
-test "the help explains fair value, mistakes and luck" {
-  var player = Player.new()
-  shown = squeezed(player.press("?"))
-  expect shown.contains("│ Fair value is the total ") and shown.contains("│ Mistakes are answers ")
-  expect shown.contains("│ Luck is your profit, less what your trades were worth at fair value. │")
-}
-
-test "on the board, a keen insider grows with the first two trades, whenever they come" {
-  (keys, offers) = each(
-    (accept_all, ["✓S3", "✓S4", "✓S6", "✓S6", "✓S5"]),
-    (pass_all, ["·S3", "·S3", "·S4", "·S4", "·S3"]),
-    (accept_second_and_fourth_hours, ["·S3", "✓S3", "·S5", "✓S5", "·S5"]),
-  )
-
-  var player = Player.new(4)
-  row = player.press(keys).lines().last_where(it => it.contains(" Mabel "))
-    else panic("Mabel isn't on the board")
-  expect row.words().filter(word => word.contains("@")).map(cell => cell.cut('@').0) == offers
-}
-
-test "the help says that a follower leaves their own offer out" {
-  var player = Player.new(4)
-  expect player.press("n".repeat(19)).contains("Greta wants to SELL")
-
-  // Buyers lead the last three offers by 5 lots, but one of those bids was Greta's.
-  latest = player.app.round.book.entries.last_items(3)
-  expect latest.sum(entry => entry.offer.side.sign * entry.offer.lots) == 5
-  expect Deal.new(4, 1).customers.any(it => it.name == "Greta" and it.motive is :follower)
-  expect player.press("?").contains("the others' last three offers")
-}
-
 test "quitting asks first, but only if there are trades to lose" {
   var player = Player.new()
   before = player.press("y")
@@ -331,15 +165,6 @@ test "quitting asks up to the last offer, and not at the bell or while the dice 
 
   _ = player.press(space + each("y", to_turning_dice("y")) + "q")
   expect player.session.has_quit()
-}
-
-test "the dice wait behind the help" {
-  var player = Player.new()
-  covered = player.press(to_turning_dice(accept_all) + "?")
-  for _ in 0..6 { expect player.wait_for_die() == covered }
-
-  _ = player.press(space)
-  expect player.wait_for_die().count("│ ? │") == 5
 }
 
 // Covers the game with each overlay in turn, and then with a terminal that's too small.
@@ -364,47 +189,6 @@ test "whatever covers the game, neither time nor a key moves it on" {
     expect player.app == before
     player.session.advance(1h)
   }
-}
-
-test "s is listed in every phase, and closing its box does nothing else" {
-  var player = Player.new()
-  (screen, before) = (player.press(to_each_phase()), copy player.app)
-  expect screen.contains("  s score  ")
-  expect player.press("s").contains("Score so far")
-  expect player.press(each("s", space, escape)) == screen and player.app == before
-}
-
-test "no other key does anything in the box, even one that's typed along with the s" {
-  var player = Player.new()
-  _ = player.press(to_each_phase())
-  var looker = copy player
-  opened = looker.press("s")
-  for key in ["y", "n", "1", "m", "r", "?", enter, "\t", right_arrow, end, page_down] {
-    var other = copy player
-    expect other.press("s{key}") == opened and other.app == looker.app
-  }
-}
-
-test "whatever else covers the game, s does nothing and isn't listed" {
-  var player = Player.new()
-  _ = player.press("yn")
-  match each("?", "q", none) {
-    some(key) => _ = player.press(key)
-    none => player.session.resize((79, 24))
-  }
-
-  (screen, before) = (player.press(""), copy player.app)
-  expect not screen.contains("s score") and player.press("s") == screen and player.app == before
-}
-
-test "the box waits, unseen, while the terminal is too small" {
-  var player = Player.new()
-  opened = player.press("ys")
-  player.session.resize(each((79, 24), (80, 23)))
-  screen = player.press(each("", "s", space, escape))
-  expect screen.contains("at least 80 by 24") and not screen.contains("Score so far")
-  player.session.resize((80, 24))
-  expect player.press("") == opened
 }
 
 test "no key but y and n answers an offer" {
