@@ -1,5 +1,5 @@
 import ./board_view
-import ./helpers { Player, drawn, first_hour_outcome, reason_on, squeezed }
+import ./helpers { Answers, Player, drawn, first_hour_outcome, keys_for, reason_on, squeezed }
 import ./keystrokes {
   accept_all, accept_every_other, accept_first_hour, accept_second_and_fourth_hours, end,
   flawless_in_seed_32, home, left_arrow, pass_all, right_arrow, space, to_next_round, to_results,
@@ -189,6 +189,12 @@ test "the replay judges each answer, and its board marks the mistakes so far" {
 
   marked = screens[steps.size - 1].words().filter(word => word.contains("@") and word.contains("✗"))
   expect marked == ["✓S2@21✗", "✓S3@18!!!✗", "✓S4@20!✗"]
+}
+
+test "every step of a replay fits on the screen" (seed: Int, answers: Answers) {
+  var player = Player.new(seed)
+  expect not player.press(to_results(keys_for(answers))).contains("…")
+  for screen in player.replay_screens() { expect not screen.contains("…") }
 }
 
 // The rest are about m, the key that goes to a mistake.
