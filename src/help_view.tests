@@ -17,6 +17,12 @@ const insider_entry: Text = """
   │ grows after each of the first two TRADES, and shrugs off a pass. │
   """
 
+const measure_entries: Text = """
+  │ Fair value is the total to expect, given only the offers and answers so far. │
+  │ Mistakes are answers that give up 1.0 or more at fair value, win or lose. │
+  │ Luck is your profit, less what your trades were worth at fair value. │
+  """
+
 test "the first screen gives an insider's tell in three lines, and ends with luck" {
   shown = first_screen()
   expect shown.contains("\n{insider_entry}\n│ forced ")
@@ -24,11 +30,30 @@ test "the first screen gives an insider's tell in three lines, and ends with luc
     == "│ Luck is your profit, less what your trades were worth at fair value. │"
 }
 
-test "the help gives the same tell at the bell, and Space goes back to the board" {
-  var player = Player.new(4)
-  board = player.press(accept_all)
-  expect squeezed(player.press("?")).contains(insider_entry)
+test "? gives the tell and the measures again, and Space goes back to the board" {
+  (seed, keys) = each((7, ""), (4, accept_all))
+  var player = Player.new(seed)
+  board = player.press(keys)
+  shown = squeezed(player.press("?"))
+  expect shown.contains(insider_entry) and shown.contains(measure_entries)
   expect player.press(space) == board
+}
+
+test "the help fits, and no trade is made behind it" {
+  var player = Player.new()
+  before = player.press("yn")
+  screen = player.press("?yn1")
+  expect screen.contains("so look for patterns.") and not screen.contains("…")
+  expect player.press(space) == before
+}
+
+test "the dice wait behind the help" {
+  var player = Player.new()
+  covered = player.press(to_turning_dice(accept_all) + "?")
+  for _ in 0..6 { expect player.wait_for_die() == covered }
+
+  _ = player.press(space)
+  expect player.wait_for_die().count("│ ? │") == 5
 }
 
 // The help's words, run together across its lines.
@@ -92,30 +117,6 @@ test "every customer does what the help says of their kind" (seed: Int, answers:
       :follower => check_follower(help, record, seat)
     }
   }
-}
-
-test "the help fits, and no trade is made behind it" {
-  var player = Player.new()
-  before = player.press("yn")
-  screen = player.press("?yn1")
-  expect screen.contains("so look for patterns.") and not screen.contains("…")
-  expect player.press(space) == before
-}
-
-test "the help explains fair value, mistakes and luck" {
-  var player = Player.new()
-  shown = squeezed(player.press("?"))
-  expect shown.contains("│ Fair value is the total ") and shown.contains("│ Mistakes are answers ")
-  expect shown.contains("│ Luck is your profit, less what your trades were worth at fair value. │")
-}
-
-test "the dice wait behind the help" {
-  var player = Player.new()
-  covered = player.press(to_turning_dice(accept_all) + "?")
-  for _ in 0..6 { expect player.wait_for_die() == covered }
-
-  _ = player.press(space)
-  expect player.wait_for_die().count("│ ? │") == 5
 }
 
 test "on the board, a keen insider grows with the first two trades, whenever they come" {
