@@ -1,4 +1,5 @@
-import ./helpers { drawn, low_round }
+import ./helpers { Player, drawn, low_round, squeezed }
+import ./keystrokes { to_results }
 
 fn desk_after(answers: Str) -> Text {
   drawn((edit provider) => with ui.View = edit provider { show(low_round(answers)) })
@@ -25,4 +26,15 @@ test "a customer sounds as eager as their price" {
   expect desk_after("n").contains("I could find room for a few.")         // Boris bids 22.
   expect desk_after("n".repeat(13)).contains("that's a handsome price.")  // He bids 24.
   expect desk_after("nnnn").contains("Just tidying up my books.")         // Edith asks 20.
+}
+
+test "an insider who expects 21 asks for better than that, and has no mark of eagerness" {
+  var player = Player.new(1)
+  desk = squeezed(player.press("n".repeat(5)))
+  expect desk.contains("│ Samir wants to SELL 1 at 22 │") and desk.contains("“Only if you insist.”")
+  expect desk.contains("│ Accept -9 -5 -1 +3 +7 │")
+
+  results = squeezed(player.press(to_results("n".repeat(25))))
+  row = results.lines().first_where(it => it.contains(" Samir - insider ")) else panic("no row")
+  expect row.replace("· ", "").contains(" insider 2 6 1 5 expected 21 ")
 }

@@ -3,7 +3,10 @@ import ./book { Entry }
 import ./customer { Mood }
 import ./deal { Deal }
 import ./helpers { Answers, Player, played, squeezed }
-import ./keystrokes { accept_all, accept_second_and_fourth_hours, pass_all, space, to_turning_dice }
+import ./keystrokes {
+  accept_all, accept_second_and_fourth_hours, enter, escape, pass_all, space, to_results,
+  to_turning_dice,
+}
 
 // What a player sees before they press any key.
 fn first_screen() -> Text {
@@ -37,6 +40,13 @@ test "? gives the tell and the measures again, and Space goes back to the board"
   shown = squeezed(player.press("?"))
   expect shown.contains(insider_entry) and shown.contains(measure_entries)
   expect player.press(space) == board
+}
+
+test "Enter, Esc and ? close the help too, and do nothing else" {
+  var player = Player.new(2)
+  results = player.press(to_results(accept_all))
+  expect results.contains("Round 1   Bank -57\n") and player.press("?").contains("How to play")
+  expect player.press(each(enter, escape, "?")) == results
 }
 
 test "the help fits, and no trade is made behind it" {

@@ -169,6 +169,13 @@ test "a round that's left one offer before the bell doesn't count" {
       + "Expected +134.1, luck +72.9. 14 mistakes cost 159.2.\n"
 }
 
+test "leaving the first round's trades unsettled prints just one line" {
+  run_as_written()
+  sit_down(2, "yq" + enter + escape)
+  Stdin.after(2s, "qq")
+  expect main() == 0 and closing_lines() == "0 after 0 rounds. For the same deals: --seed 2\n"
+}
+
 test "a round with no trades counts from its thirtieth answer" {
   run_as_written()
   (passes, rounds, second_line) =
@@ -321,6 +328,16 @@ test "without a seed, each sitting gets a new one, and prints the one that it pl
   run_as_written()
   first = seed_of_a_sitting()
   expect seed_of_a_sitting() != first
+}
+
+test "a seed can be negative" {
+  run_as_written()
+  sit_down(-5, to_results(accept_all))
+  Stdin.after(2s, "q")
+  expect main() == 0
+  expect closing_lines()
+    == "+179 after 1 round. For the same deals: --seed -5\n"
+      + "Expected +93.2, luck +85.8. No mistakes.\n"
 }
 
 test "a seed has to be a number" {

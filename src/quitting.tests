@@ -1,7 +1,7 @@
 // When q asks first, and what answers it. main.tests has what's printed afterward.
 import ./helpers { Player }
 import ./keystrokes {
-  accept_all, accept_all_but_last, space, to_next_round, to_results, to_turning_dice,
+  accept_all, accept_all_but_last, enter, escape, space, to_next_round, to_results, to_turning_dice,
 }
 
 test "quitting asks first, but only if there are trades to lose" {
@@ -24,6 +24,15 @@ test "quitting asks up to the last offer, and not at the bell or while the dice 
 
   _ = player.press(space + each("y", to_turning_dice("y")) + "q")
   expect player.session.has_quit()
+}
+
+test "Enter does nothing at the question, and Esc goes back to the desk" {
+  var player = Player.new(2)
+  desk = player.press("y")
+  expect desk.contains("Offer 2 of 30") and desk.contains("You are short 3")
+  asked = player.press("q")
+  expect asked.contains("Leave your trades unsettled?") and player.press(enter) == asked
+  expect player.press(escape) == desk and not player.session.has_quit()
 }
 
 test "Q asks before the bell, and only another Q answers" {

@@ -1,9 +1,9 @@
 import ./board_view
 import ./helpers { Answers, Player, drawn, first_hour_outcome, keys_for, reason_on, squeezed }
 import ./keystrokes {
-  accept_all, accept_every_other, accept_first_hour, accept_second_and_fourth_hours, end,
-  flawless_in_seed_32, home, left_arrow, pass_all, right_arrow, space, to_next_round, to_results,
-  to_turning_dice,
+  accept_all, accept_every_other, accept_first_hour, accept_second_and_fourth_hours, end, enter,
+  escape, flawless_in_seed_32, home, left_arrow, pass_all, right_arrow, space, to_next_round,
+  to_results, to_turning_dice,
 }
 import ./verdict { judge }
 
@@ -154,6 +154,15 @@ test "the replay steps both ways, stops at its ends, and changes nothing" {
   expect player.press(end + right_arrow).contains("Replay 30 of 30")
   expect player.press(home).contains("Replay 1 of 30")
   expect player.press("r") == before
+}
+
+test "Enter does nothing in the replay, Esc closes it, and it opens again at its start" {
+  var player = Player.new(2)
+  results = player.press(to_results(accept_all))
+  third_step = player.press("r" + right_arrow + right_arrow)
+  expect third_step.contains("Replay 3 of 30") and player.press(enter) == third_step
+  expect player.press(escape) == results
+  expect player.press("r").contains("Replay 1 of 30")
 }
 
 test "the replay shows the dice as each customer saw them" {

@@ -13,6 +13,18 @@ test "the dice can't be revealed or dealt again before the bell" {
   expect player.press(space + space + enter + "r") == before
 }
 
+test "the desk closes at the bell, and Space is listed with what it does next" {
+  var player = Player.new(2)
+  at_bell = player.press(accept_all)
+  expect at_bell.contains("╭ 16:00 · Closed ─") and at_bell.contains("\n  space reveal the dice  ")
+  expect player.press(space).contains("\n  space turn them all  ")
+}
+
+test "a negative seed has dice of its own" {
+  var player = Player.new(-5)
+  expect player.press(to_results(accept_all)).contains("│ 2 │ │ 6 │ │ 2 │ │ 6 │ │ 5 │ │ 3 │ = 24 ")
+}
+
 test "the dice turn one at a time" {
   var player = Player.new()
   _ = player.press(to_turning_dice(accept_all))

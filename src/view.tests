@@ -55,6 +55,13 @@ test "on every screen, each capital does just what its small letter does" {
   }
 }
 
+test "a larger terminal has the same screen in its middle, and nothing around it" {
+  var player = Player.new(2)
+  moved = player.press("").lines().map(row => " ".repeat(10) + row)
+  player.session.resize((100, 30))
+  expect player.press("").trim_end() == "\n".repeat(3) + moved.join("\n")
+}
+
 test "a screen of any size can be drawn" (columns: u8, rows: u8) {
   var player = Player.new()
   player.session.resize((Int(columns), Int(rows)))
