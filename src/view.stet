@@ -1,4 +1,6 @@
 // How each phase's screen is laid out, and what each key does.
+part view/dialogs, view/header
+
 import extra/term_ui as ui
 import extra/tui
 import ./app { App }
@@ -108,43 +110,10 @@ fn help(edit app: App) {
   if is_pressed(:enter) or is_pressed(:escape) or is_pressed(:char('?')) { app.overlay = none }
 }
 
-// It isn't answered by y or n, which the player may be pressing quickly.
-fn quit_question(edit app: App) {
-  ui.dialog("quit", "Leave your trades unsettled?", () => {
-    if is_pressed(:char('q'), help: "quit") { ui.quit() }
-    if is_pressed(:char(' '), help: "keep playing") or is_pressed(:escape) { app.overlay = none }
-
-    ui.key_help()
-  })
-}
-
 fn score_key(edit app: App) {
   claim app.is_same_game(old app)
 
   if is_pressed(:char('s'), help: "score") { app.overlay = :score }
-}
-
-// It shows the bank, since the closing score would give this round away before its dice turn.
-fn score_box(edit app: App) {
-  // None of its keys changes anything but what covers the game.
-  claim app.is_same_game(old app)
-
-  // It has every round in the bank. Until the last die turns, those are the earlier rounds alone.
-  claim before score_view.show(scores, is_round_pending) {
-    scores == old app.scores
-      and is_round_pending == (old app).is_round_pending()
-      and if old app.phase is :trading | :revealing(_) { scores.size == old app.round_number - 1 }
-  }
-
-  ui.dialog("score", "Score so far", gap: 1, () => {
-    ui.column(() => score_view.show(app.scores, app.is_round_pending()))
-    if is_pressed(:char(' '), help: "close") or is_pressed(:char('s')) or is_pressed(:escape) {
-      app.overlay = none
-    }
-
-    quit_key(edit app)
-    ui.key_help()
-  })
 }
 
 fn game(edit app: App) {
@@ -182,34 +151,6 @@ fn key_help(app: App) {
     if app.phase is :trading and app.overlay is none {
       line([bold("1-6"), dim(" guess who is who")])
     }
-  })
-}
-
-fn header(app: App) {
-  // Until the last die turns, the Bank is that of the earlier rounds alone.
-  claim before money(amount) {
-    if app.phase is :trading | :revealing(_) {
-      amount == app.scores.first_items(app.round_number - 1).sum(score => score.profit)
-    }
-  }
-
-  claim never uses Hidden.open
-
-  position = app.round.book.position
-  holding = if position > 0 {
-    "long {position}"
-  } else if position < 0 {
-    "short {-position}"
-  } else {
-    "flat"
-  }
-
-  ui.row(gap: 3, padding: (1, 0), () => {
-    line([bold("WHY ARE THEY SELLING")])
-    ui.spacer()
-    if app.phase is :trading | :revealing(_) { line([dim("You are "), bold(holding)]) }
-    line([dim("Round "), plain("{app.round_number}")])
-    line([dim("Bank "), money(app.scores.sum(score => score.profit))])
   })
 }
 
