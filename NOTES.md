@@ -14,7 +14,8 @@
 11. **Honest odds.** Over many rounds, luck averages about zero for any way of playing that sees only the screen.
 12. **Skill.** Reading the customers pays better than accepting or refusing blindly. It needn't beat other ways to play.
 13. **Caps Lock.** A capital letter does exactly what its small letter does.
-14. **Fit.** Every screen fits 80 by 24 with nothing cut off, and in the replay no offer or figure touches its neighbor. The tape is a chart with one column for each offer, so its letters may stand side by side.
+14. **Quitting.** Before the bell, q asks first if I've traded.
+15. **Fit.** Every screen fits 80 by 24 with nothing cut off, and in the replay no offer or figure touches its neighbor. The tape is a chart with one column for each offer, so its letters may stand side by side.
 
 ## Other rules
 ### Customers
