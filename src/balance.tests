@@ -1,7 +1,7 @@
 // The game is only fun if reading the customers pays. These tests have robots play it.
-import ./book { Entry, Offer, seat_count }
+import ./book { Entry, Offer, Visit, seat_count }
 import ./deal { Deal }
-import ./round { Round, Visit }
+import ./round { Round }
 
 const rounds = 5000
 
@@ -17,13 +17,14 @@ fn average_profit(accepts: fn(Visit, [Entry]) -> Bool) -> Int {
 }
 
 // How likely it is that these offers are an insider's, going by the tells on the help screen.
-fn insider_chance(own: [Entry]) -> F64 {
-  first = own[0].offer
+// `answered` is the customer's part of the record, which lacks any offer that's still waiting.
+fn insider_chance(offers: [Offer], answered: [Entry]) -> F64 {
+  first = offers[0]
   var score = F64(first.eagerness()) - 1.5
-  for i in 1..own.size {
-    growth = F64(own[i].offer.lots - first.lots) - 0.5
-    sweetening = F64(own[i].offer.eagerness() - first.eagerness()) - 0.5
-    score += if own[i - 1].is_accepted { growth } else { -growth - sweetening }
+  for i in 1..offers.size {
+    growth = F64(offers[i].lots - first.lots) - 0.5
+    sweetening = F64(offers[i].eagerness() - first.eagerness()) - 0.5
+    score += if answered[i - 1].is_accepted { growth } else { -growth - sweetening }
   }
 
   1.0 / (1.0 + (-score).exp())
@@ -31,14 +32,14 @@ fn insider_chance(own: [Entry]) -> F64 {
 
 // Estimates the total from the eagerness of the likely insiders, and accepts what beats that.
 fn reader_accepts(visit: Visit, record: [Entry]) -> Bool {
-  seen = record + [Entry { seat: visit.seat, offer: visit.offer, is_accepted: false }]
+  visits = record.map(entry => entry.visit()) + [visit]
   var evidence = 0.0, weight = 0.4
   for seat in 0..seat_count {
-    own = seen.filter(entry => entry.seat == seat)
-    if own.is_empty() or own.any(entry => entry.offer.side != own[0].offer.side) { continue }
-    eagerness = F64(max(own.sum(entry => entry.offer.eagerness()), 0)) / F64(own.size)
-    chance = insider_chance(own)
-    evidence += chance * F64(own[0].offer.side.sign) * eagerness * 2.2
+    own = visits.filter(it => it.seat == seat).map(it => it.offer)
+    if own.is_empty() or own.any(offer => offer.side != own[0].side) { continue }
+    eagerness = F64(max(own.sum(offer => offer.eagerness()), 0)) / F64(own.size)
+    chance = insider_chance(own, record.filter(entry => entry.seat == seat))
+    evidence += chance * F64(own[0].side.sign) * eagerness * 2.2
     weight += 0.6 * chance
   }
 

@@ -28,7 +28,13 @@ pub fn Offer.gain(self, total: Total) -> Int {
   }
 }
 
+// A customer's offer, without its answer. An offer that's still waiting is only ever one of these.
+pub data Visit { seat: Seat, offer: Offer }
+
+// An offer that has been accepted or passed.
 pub data Entry { seat: Seat, offer: Offer, is_accepted: Bool }
+
+pub fn Entry.visit(self) -> Visit { Visit { seat: @seat, offer: @offer } }
 
 pub fn Entry.gain(self, total: Total) -> Int {
   if @is_accepted { @offer.gain(total) } else { 0 }

@@ -1,11 +1,11 @@
 // The desk: the offer that's waiting, and what's at stake.
 import extra/term_ui as ui
 import extra/tui { Run, Style }
-import ./book { Entry, Side }
+import ./book { Entry, Side, Visit }
 import ./deal { visit_count }
 import ./dice { Total, par }
 import ./look { bold, box, dim, eagerness_marks, line, money, plain, signed, terms, time_of_visit }
-import ./round { Round, Visit }
+import ./round { Round }
 
 const sample_totals: List<Total> = [13, 17, 21, 25, 29]
 

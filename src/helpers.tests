@@ -3,7 +3,7 @@ import random { Rng }
 import extra/term_ui as ui
 import extra/tui
 import ./app { App }
-import ./book { Entry }
+import ./book { Entry, Visit }
 import ./customer { Mood, Motive, Need }
 import ./deal { Customer, Deal, visit_count }
 import ./keystrokes { accept_first_hour, right_arrow, space }
@@ -33,7 +33,7 @@ pub fn played(dealt: Deal, answers: Answers) -> Outcome {
 // The game's odds at the last offer in `record`.
 pub fn odds_of_last(record: [Entry]) -> Odds {
   latest = record[record.size - 1]
-  odds_at(record[..record.size - 1], latest.seat, latest.offer)
+  odds_at(record[..record.size - 1], Visit { seat: latest.seat, offer: latest.offer })
 }
 
 fn calm(name: Str, motive: Motive) -> Customer { Customer { name, motive, moods: [Mood {}; 5] } }

@@ -1,24 +1,24 @@
 // The odds have to be honest. Robots play real deals, and what happens is set against the odds.
 import parallel
-import ./book { Entry }
+import ./book { Entry, Offer }
 import ./deal { Deal }
-import ./odds { odds_at }
+import ./odds { Odds, odds_at }
 import ./outcome { Outcome }
 import ./round { Round }
-import ./verdict { Score, Verdict }
+import ./verdict { Score, Verdict, worth_of }
 
 // The last four would find any lean in the odds, toward one side or one kind of customer.
 type Robot = everything | by_odds | against_odds | long | short | with_insiders | without_insiders
 
-fn Robot.accepts(self, offered: Verdict) -> Bool {
+fn Robot.accepts(self, offer: Offer, odds: Odds) -> Bool {
   match self {
     :everything => true
-    :by_odds => offered.worth() > 0.0
-    :against_odds => offered.worth() < 0.0
-    :long => offered.entry.offer.side is :sell
-    :short => offered.entry.offer.side is :buy
-    :with_insiders => offered.odds.insider_chance >= 50
-    :without_insiders => offered.odds.insider_chance < 50
+    :by_odds => worth_of(offer, odds.fair_value) > 0.0
+    :against_odds => worth_of(offer, odds.fair_value) < 0.0
+    :long => offer.side is :sell
+    :short => offer.side is :buy
+    :with_insiders => odds.insider_chance >= 50
+    :without_insiders => odds.insider_chance < 50
   }
 }
 
@@ -29,14 +29,10 @@ fn Played.score(self) -> Score { Score.new(@outcome.profit(), @verdicts) }
 fn Robot.play(self, seed: Int) -> Played {
   var current = Round.new(Deal.new(seed, 1)), verdicts = List<Verdict>()
   while current.visit() is some(visit) {
-    var verdict = Verdict {
-      entry: Entry { seat: visit.seat, offer: visit.offer, is_accepted: false },
-      odds: odds_at(current.book.entries, visit.seat, visit.offer),
-    }
-
-    verdict.entry.is_accepted = @accepts(verdict)
-    current.answer(verdict.entry.is_accepted)
-    verdicts.push(verdict)
+    odds = odds_at(current.book.entries, visit)
+    entry = Entry { seat: visit.seat, offer: visit.offer, is_accepted: @accepts(visit.offer, odds) }
+    current.answer(entry.is_accepted)
+    verdicts.push(Verdict { entry, odds })
   }
 
   Played { outcome: current.outcome() else panic("the bell has rung"), verdicts }

@@ -43,7 +43,7 @@ fn luck_line(seed: Int, rounds: Int, keys: Str) -> Text {
     var current = Round.new(dealt)
     for key in keys.chars {
       visit = current.visit() else panic("there's an offer for each key")
-      fair_value = odds_at(current.book.entries, visit.seat, visit.offer).fair_value
+      fair_value = odds_at(current.book.entries, visit).fair_value
       bought = if visit.offer.side is :sell { visit.offer.lots } else { -visit.offer.lots }
       worth = bought * (fair_value.units - 10 * visit.offer.price)
       if key == 'y' {

@@ -4,7 +4,7 @@
 // By Bayes' rule, each deal is weighed by how likely it is, and by how many moods would lead to the
 // offers that were made. Once the dice and the kinds are fixed, the customers are independent. So
 // each is summed over their own motives and moods, and those sums are multiplied.
-import ./book { Entry, Offer, Seat, seat_count }
+import ./book { Entry, Offer, Seat, Visit, seat_count }
 import ./customer { Motive, Reason, insider_reason, reason_for }
 import ./dice { dice_count }
 import ./priors { rolls }
@@ -15,11 +15,10 @@ pub type Percent = Int where 0 <= it <= 100
 
 pub data Odds { fair_value: FairValue, insider_chance: Percent }
 
-// The odds once `seat` has made `offer`, after the `earlier` offers and their answers.
-pub fn odds_at(earlier: [Entry], seat: Seat, offer: Offer) -> Odds {
-  // No offer has followed this one, so its answer is never read.
-  record = earlier + [Entry { seat, offer, is_accepted: false }]
-  fits = List.filled_by(seat_count, it => fit_of(it, record))
+// The odds while an offer is `waiting`, after the `earlier` offers and their answers.
+pub fn odds_at(earlier: [Entry], waiting: Visit) -> Odds {
+  visits = earlier.map(entry => entry.visit()) + [waiting]
+  fits = List.filled_by(seat_count, seat => fit_of(seat, visits, earlier))
 
   // These are exact. All deals weigh under 2^67, and their moods multiply that by at most 2^45.
   var whole = i128(0), totals = i128(0), as_insider = i128(0)
@@ -30,7 +29,7 @@ pub fn odds_at(earlier: [Entry], seat: Seat, offer: Offer) -> Odds {
     (weight, weighted_totals) = weigh_rolls(insiders, fits)
     whole += others * weight
     totals += others * weighted_totals
-    if insiders.has(seat) { as_insider += others * weight }
+    if insiders.has(waiting.seat) { as_insider += others * weight }
   }
 
   Odds {
@@ -47,34 +46,36 @@ fn nearest(part: i128, whole: i128) -> Int {
 // that they could be. An insider's is listed for each of the rolls.
 data Fit { insider: List<Int>, forced: Int, follower: Int }
 
-fn fit_of(seat: Seat, record: [Entry]) -> Fit {
-  forced = priors.needs.sum(need => blind_moods(:forced(need), seat, record))
+// `record` has the answer to each of the `visits` but the last.
+fn fit_of(seat: Seat, visits: [Visit], record: [Entry]) -> Fit {
+  forced = priors.needs.sum(need => blind_moods(:forced(need), seat, visits, record))
+  own_visits = visits.filter(visit => visit.seat == seat)
   Fit {
-    insider: insider_fit(record.filter(entry => entry.seat == seat)),
+    insider: insider_fit(own_visits, record.filter(entry => entry.seat == seat)),
     forced: priors.need_weight * forced,
-    follower: priors.kind_weight * blind_moods(:follower, seat, record),
+    follower: priors.kind_weight * blind_moods(:follower, seat, visits, record),
   }
 }
 
 // How many runs of moods would give this seat's offers, from someone who has seen no dice.
-fn blind_moods(motive: Motive, seat: Seat, record: [Entry]) -> Int {
+fn blind_moods(motive: Motive, seat: Seat, visits: [Visit], record: [Entry]) -> Int {
   var ways = 1
-  for at, entry in record {
-    if entry.seat == seat and ways > 0 {
-      ways *= moods_giving(entry.offer, reason_for(motive, seat, [none; dice_count], record[..at]))
+  for at, visit in visits {
+    if visit.seat == seat and ways > 0 {
+      ways *= moods_giving(visit.offer, reason_for(motive, seat, [none; dice_count], record[..at]))
     }
   }
 
   ways
 }
 
-fn insider_fit(own: [Entry]) -> List<Int> {
+fn insider_fit(own_visits: [Visit], own_record: [Entry]) -> List<Int> {
   var by_roll = List.filled(rolls.size, 0)
   for insight in priors.insights {
     var ways = 1
-    for at, entry in own {
+    for at, visit in own_visits {
       if ways > 0 {
-        ways *= moods_giving(entry.offer, insider_reason(insight.lean, own[..at]))
+        ways *= moods_giving(visit.offer, insider_reason(insight.lean, own_record[..at]))
       }
     }
 

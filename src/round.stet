@@ -1,11 +1,8 @@
 // A round in play. It keeps the deal to itself until the closing bell.
-import ./book { Book, Entry, Offer, Seat }
+import ./book { Book, Entry, Seat, Visit }
 import ./deal { Deal, visit_count }
 import ./hidden { Hidden, hide }
 import ./outcome { Outcome }
-
-// A customer who is waiting for an answer.
-pub data Visit { seat: Seat, offer: Offer }
 
 pub type Round { deal: Hidden<Deal>, pub readonly book: Book }
   claim @book.entries.size <= visit_count

@@ -1,7 +1,7 @@
 // The tape: every offer in the order it came, drawn at its price by the customer's initial.
 import extra/term_ui as ui
 import extra/tui { Frame, Style }
-import ./book { Entry, seat_count }
+import ./book { Entry, Offer, Seat, Visit, seat_count }
 import ./deal { visit_count }
 import ./dice { Total, par }
 import ./look { faint, side_style, time_of_visit }
@@ -16,8 +16,11 @@ pub const width = axis_width + visit_count + 2
 
 const total_style = Style { color: :green }
 
+// The offer that's at the desk, or the one that's being replayed.
+pub type Latest = waiting(Visit) | answered(Entry)
+
 // `latest` is drawn after `record`, and highlighted. `total` is none until it has been revealed.
-pub fn show(current: Round, record: [Entry], latest: Entry?, total: Total?) {
+pub fn show(current: Round, record: [Entry], latest: Latest?, total: Total?) {
   ui.panel(title(total), width: :fixed(width), height: :fill, border_style: faint, () => {
     ui.canvas((edit frame) => {
       draw_axes(edit frame)
@@ -26,12 +29,17 @@ pub fn show(current: Round, record: [Entry], latest: Entry?, total: Total?) {
       }
 
       for at, entry in record {
-        draw_entry(edit frame, current, at, entry, Style { bold: entry.is_accepted })
+        style = Style { bold: entry.is_accepted }
+        draw_mark(edit frame, at, answered_mark(current, entry), entry.offer, style)
       }
 
-      if latest is some(entry) {
-        draw_entry(edit frame, current, record.size, entry, Style { reverse: true })
+      (mark, offer) = match latest {
+        some(:waiting(visit)) => (initial(current, visit.seat).lower_ascii(), visit.offer)
+        some(:answered(entry)) => (answered_mark(current, entry), entry.offer)
+        none => return
       }
+
+      draw_mark(edit frame, record.size, mark, offer, Style { reverse: true })
     })
   })
 }
@@ -50,9 +58,15 @@ fn draw_axes(edit frame: Frame) {
   }
 }
 
-fn draw_entry(edit frame: Frame, current: Round, at: Size, entry: Entry, style: Style) {
-  initial = current.name(entry.seat).first_bytes(1)
-  mark: Text = if entry.is_accepted { initial } else { initial.lower_ascii() }
-  colored = Style { ..style, color: side_style(entry.offer.side).color }
-  frame.put(axis_width + at, top_price - entry.offer.price, mark, colored)
+fn initial(current: Round, seat: Seat) -> Str { current.name(seat).first_bytes(1) }
+
+// Only a trade is a capital.
+fn answered_mark(current: Round, entry: Entry) -> Text {
+  capital = initial(current, entry.seat)
+  if entry.is_accepted { capital } else { capital.lower_ascii() }
+}
+
+fn draw_mark(edit frame: Frame, at: Size, mark: Str, offer: Offer, style: Style) {
+  colored = Style { ..style, color: side_style(offer.side).color }
+  frame.put(axis_width + at, top_price - offer.price, mark, colored)
 }

@@ -2,7 +2,7 @@ import ./helpers { Answers, Player, drawn, low_round, played }
 import ./keystrokes { pass_all, to_replay }
 
 fn tape(current: Round, total: Total?) -> Text {
-  waiting = current.visit().map(it => Entry { seat: it.seat, offer: it.offer, is_accepted: false })
+  waiting = current.visit().map(visit => Latest.waiting(visit))
   drawn((edit provider) => with ui.View = edit provider {
     show(current, current.book.entries, waiting, total)
   })

@@ -1,6 +1,6 @@
 // Each answer judged by the odds when it was given, and what those verdicts add up to.
-import ./book { Entry }
-import ./odds { Odds, Tenths, odds_at }
+import ./book { Entry, Offer, Visit }
+import ./odds { FairValue, Odds, Tenths, odds_at }
 
 // An answer that gives up less than this is too close to call.
 const least_cost: Tenths = 1.0
@@ -8,6 +8,10 @@ const least_cost: Tenths = 1.0
 pub data Verdict { entry: Entry, odds: Odds }
 
 // What accepting the offer would gain if the total were its fair value.
+pub fn worth_of(offer: Offer, fair_value: FairValue) -> Tenths {
+  (in_tenths(offer.price) - fair_value) * (offer.side.sign * offer.lots)
+}
+
 pub fn Verdict.worth(self) -> Tenths {
   spec offer = @entry.offer
 
@@ -18,7 +22,7 @@ pub fn Verdict.worth(self) -> Tenths {
       offer.lots * (@odds.fair_value.units - 10 * offer.price)
     }
 
-  (in_tenths(@entry.offer.price) - @odds.fair_value) * (@entry.offer.side.sign * @entry.offer.lots)
+  worth_of(@entry.offer, @odds.fair_value)
 }
 
 pub fn Verdict.is_mistake(self) -> Bool {
@@ -50,12 +54,13 @@ pub fn judge(record: [Entry]) -> List<Verdict> {
   // The odds come from the offer and what went before it. Its own answer isn't among those.
   claim result.size == record.size
   claim every at, entry in record {
-    result[at] == Verdict { entry, odds: odds_at(record[..at], entry.seat, entry.offer) }
+    offered = Visit { seat: entry.seat, offer: entry.offer }
+    result[at] == Verdict { entry, odds: odds_at(record[..at], offered) }
   }
 
   var verdicts = List<Verdict>()
   for at, entry in record {
-    verdicts.push(Verdict { entry, odds: odds_at(record[..at], entry.seat, entry.offer) })
+    verdicts.push(Verdict { entry, odds: odds_at(record[..at], entry.visit()) })
   }
 
   verdicts

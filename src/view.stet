@@ -5,7 +5,7 @@ import extra/term_ui as ui
 import extra/tui
 import ./app { App }
 import ./board_view
-import ./book { Entry }
+import ./book
 import ./deal { Step, visit_count }
 import ./desk_view
 import ./dice { Glimpse, dice_count, glimpse_of }

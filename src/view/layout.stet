@@ -43,8 +43,7 @@ fn side_by_side(glimpse: Glimpse, panel: fn(), tape: fn()) {
 }
 
 fn trading_floor(app: App, glimpse: Glimpse) {
-  waiting =
-    app.round.visit().map(it => Entry { seat: it.seat, offer: it.offer, is_accepted: false })
+  waiting = app.round.visit().map(visit => tape_view.Latest.waiting(visit))
   side_by_side(
     glimpse,
     () => desk_view.show(app.round),
@@ -77,7 +76,12 @@ fn replay_panels(app: App, step: Step) {
   side_by_side(
     outcome.deal.glimpse(entry.seat),
     () => replay_view.show(outcome, step, app.verdicts[step]),
-    () => tape_view.show(app.round, outcome.book.entries[..step], entry, outcome.total()),
+    () => tape_view.show(
+      app.round,
+      outcome.book.entries[..step],
+      :answered(entry),
+      outcome.total(),
+    ),
   )
   board_view.show_replay(outcome, step, app.verdicts)
   replay_view.running_totals(outcome, step)
