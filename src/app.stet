@@ -11,6 +11,17 @@ import ./verdict { Score, Verdict, judge }
 // `trading` goes on past the bell, until the player asks for the dice. They then turn one by one.
 pub type Phase = trading | revealing(turned: Size) | results | replay(Step)
 
+// Until then, a round's profit and measures are secret, and it isn't in the bank.
+pub fn Phase.has_last_die_turned(self) -> Bool {
+  // Other claims use this function, so this one pins it down.
+  claim result == (self is :results | :replay(_))
+
+  match self {
+    :trading | :revealing(_) => false
+    :results | :replay(_) => true
+  }
+}
+
 // The player's own notes on who is who. No customer sees them.
 pub type Guesses = [Kind?; seat_count]
 
@@ -55,14 +66,14 @@ pub type App {
   }
 
   // There are no verdicts until the last die turns. They then come from the public record alone.
-  claim if @phase is :results | :replay(_) {
+  claim if @phase.has_last_die_turned() {
     @verdicts == judge(@round.book.entries)
   } else {
     @verdicts.is_empty()
   }
 
   // The bank has each round's score once, from its results on, and never changes an earlier one.
-  claim if @phase is :results | :replay(_) {
+  claim if @phase.has_last_die_turned() {
     @scores.size == @round_number
       and @scores.last()?.profit == @round.outcome()?.profit()
       and @scores.last() == score_of(@round)
@@ -178,7 +189,7 @@ pub fn App.closing_scores(self) -> List<Score> {
   // The bank, which the score box shows, lacks only a round that's waiting for its dice.
   claim if @is_round_pending() { result[..result.size - 1] == @scores } else { result == @scores }
 
-  if @phase is :trading | :revealing(_) and score_of(@round) is some(unbanked) {
+  if not @phase.has_last_die_turned() and score_of(@round) is some(unbanked) {
     @scores + [unbanked]
   } else {
     @scores
@@ -196,7 +207,7 @@ pub proof fn no_overlay_changes_the_closing_score(app: App, overlay: Overlay?) {
 pub fn App.is_round_pending(self) -> Bool {
   claim result == (@round.book.entries.size == 30 and @scores.size < @round_number)
 
-  @phase is :trading | :revealing(_) and @round.book.entries.size == deal.visit_count
+  not @phase.has_last_die_turned() and @round.book.entries.size == deal.visit_count
 }
 
 // Whether quitting now would throw away trades that haven't been settled.
@@ -226,7 +237,7 @@ pub fn App.finish_reveal(edit self) {
 }
 
 pub fn App.replay(edit self, step: Step) {
-  if @phase is :results | :replay(_) { @phase = :replay(step) }
+  if @phase.has_last_die_turned() { @phase = :replay(step) }
 }
 
 pub fn App.leave_replay(edit self) {

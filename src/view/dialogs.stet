@@ -20,7 +20,7 @@ fn score_box(edit app: App) {
   claim before score_view.show(scores, is_round_pending) {
     scores == old app.scores
       and is_round_pending == (old app).is_round_pending()
-      and if old app.phase is :trading | :revealing(_) { scores.size == old app.round_number - 1 }
+      and if not (old app).phase.has_last_die_turned() { scores.size == old app.round_number - 1 }
   }
 
   ui.dialog("score", "Score so far", gap: 1, () => {

@@ -4,7 +4,7 @@ part of view
 fn header(app: App) {
   // Until the last die turns, the Bank is that of the earlier rounds alone.
   claim before money(amount) {
-    if app.phase is :trading | :revealing(_) {
+    if not app.phase.has_last_die_turned() {
       amount == app.scores.first_items(app.round_number - 1).sum(score => score.profit)
     }
   }
@@ -23,7 +23,7 @@ fn header(app: App) {
   ui.row(gap: 3, padding: (1, 0), () => {
     line([bold("WHY ARE THEY SELLING")])
     ui.spacer()
-    if app.phase is :trading | :revealing(_) { line([dim("You are "), bold(holding)]) }
+    if not app.phase.has_last_die_turned() { line([dim("You are "), bold(holding)]) }
     line([dim("Round "), plain("{app.round_number}")])
     line([dim("Bank "), money(app.scores.sum(score => score.profit))])
   })
