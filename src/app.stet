@@ -41,6 +41,7 @@ pub type App {
   // The score of each round whose dice have all been turned.
   pub readonly scores: List<Score> = [],
 }
+  claim @round_number >= 1
   claim @phase is :trading or @round.book.entries.size == deal.visit_count
 
   // However a round was started, it has the deal for its seed and number.
@@ -74,9 +75,7 @@ pub type App {
 
   // The bank has each round's score once, from its results on, and never changes an earlier one.
   claim if @phase.has_last_die_turned() {
-    @scores.size == @round_number
-      and @scores.last()?.profit == @round.outcome()?.profit()
-      and @scores.last() == score_of(@round)
+    @scores.size == @round_number and @scores.last() == score_of(@round)
   } else {
     @scores.size == @round_number - 1
   }
@@ -160,7 +159,17 @@ pub fn App.outcome(self) -> Outcome {
   @round.outcome() else panic("trading only ends after the bell")
 }
 
-// Returns none until the bell.
+// A round's score, and the verdicts that it adds up.
+data Reckoning { verdicts: List<Verdict>, score: Score }
+
+// The verdicts are slow to work out, so this gives them along with the score.
+fn reckon(outcome: Outcome) -> Reckoning {
+  verdicts = judge(outcome.book.entries)
+  Reckoning { score: Score.new(outcome.profit(), verdicts), verdicts }
+}
+
+// Returns none until the bell. The claims on the bank and the closing score use this function, so
+// its own have to spell out the whole score, and mustn't call `reckon`.
 fn score_of(round: Round) -> Score? {
   claim (result is not none) == (round.book.entries.size == 30)
   claim result?.profit == round.outcome()?.profit()
@@ -168,8 +177,7 @@ fn score_of(round: Round) -> Score? {
   // Only the profit depends on the deal.
   claim if result is some(score) { score == Score.new(score.profit, judge(round.book.entries)) }
 
-  outcome = try round.outcome()
-  Score.new(outcome.profit(), judge(round.book.entries))
+  reckon(try round.outcome()).score
 }
 
 // The score of each round that counts if the player leaves now.
@@ -179,9 +187,7 @@ pub fn App.closing_scores(self) -> List<Score> {
   // Every round whose bell has rung counts once, whatever is on the screen, and no other does.
   claim result.first_items(earlier_rounds) == @scores.first_items(earlier_rounds)
   claim if @round.book.entries.size == 30 {
-    result.size == earlier_rounds + 1
-      and result.last()?.profit == @round.outcome()?.profit()
-      and result.last() == score_of(@round)
+    result.size == earlier_rounds + 1 and result.last() == score_of(@round)
   } else {
     result.size == earlier_rounds
   }
@@ -230,9 +236,9 @@ pub fn App.turn_die(edit self) {
 
 pub fn App.finish_reveal(edit self) {
   if @phase is not :revealing(_) { return }
-  profit = @outcome().profit()
-  @verdicts = judge(@round.book.entries)
-  @scores.push(Score.new(profit, @verdicts))
+  Reckoning { verdicts, score } = reckon(@outcome())
+  @verdicts = verdicts
+  @scores.push(score)
   @phase = :results
 }
 
