@@ -68,28 +68,29 @@ pub fn Reason.offer(self, mood: Mood) -> Offer {
   }
 }
 
-// Whether an insider's dice are far enough from par to be worth pressing.
-pub fn is_strong(lean: Lean) -> Bool { lean.abs() >= 4 }
+// Whether an insider's dice are far enough from par to be worth pressing. The help calls such an
+// insider keen. How much an offer gives up on price is its eagerness.
+pub fn is_keen(lean: Lean) -> Bool { lean.abs() >= 4 }
 
-// The better their dice, the keener they are, but they stop short of their own estimate. With
-// strong dice they come back bigger after each of their first trades.
+// The better their dice, the more eager they are, but they stop short of their own estimate. A keen
+// one comes back bigger after each of their first trades.
 fn insider_offer(lean: Lean, trades: Size, mood: Mood) -> Offer {
   edge = lean.abs() / 2
   most_to_give_up = lean.abs().ceil_div(2) - 1
   eagerness = min(1 + edge / 4 + mood.extra_eagerness, most_to_give_up)
-  greed = if is_strong(lean) { min(trades, growing_trades) } else { 0 }
+  growth = if is_keen(lean) { min(trades, growing_trades) } else { 0 }
   side = side_toward(lean, mood)
-  Offer { side, lots: 1 + edge / 2 + greed + mood.extra_lots, price: par + side.sign * eagerness }
+  Offer { side, lots: 1 + edge / 2 + growth + mood.extra_lots, price: par + side.sign * eagerness }
 }
 
-// They come back bigger and keener after a pass, and calm down after a trade.
+// They come back bigger and more eager after a pass, and calm down after a trade.
 fn forced_offer(need: Need, passes: Size, mood: Mood) -> Offer {
   eagerness = 1 + min(passes, 2) + mood.extra_eagerness
   lots = need.lots + min(passes, 1) + mood.extra_lots
   Offer { side: need.side, lots, price: par + need.side.sign * eagerness }
 }
 
-// They join the heavier side, and are keener the more one-sided it is.
+// They join the heavier side, and are more eager the more one-sided it is.
 fn follower_offer(net_lots_bid: Int, mood: Mood) -> Offer {
   excitement = min((net_lots_bid / 4).abs(), 2)
   side = side_toward(net_lots_bid, mood)

@@ -48,8 +48,8 @@ test "a forced customer grows desperate when refused, and calms down after a tra
 }
 
 test "a mood adds a point and a lot" {
-  keen = Mood { extra_eagerness: 1, extra_lots: 1 }
-  expect offers(:forced(Need { side: :buy, lots: 1 }), unseen, [true], keen) == [buy(2, 23)]
+  lively = Mood { extra_eagerness: 1, extra_lots: 1 }
+  expect offers(:forced(Need { side: :buy, lots: 1 }), unseen, [true], lively) == [buy(2, 23)]
 }
 
 test "a follower joins the heavier side of the last three offers" {

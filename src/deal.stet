@@ -36,6 +36,7 @@ pub fn Deal.new(seed: Int, round_number: Int) -> Deal {
   Deal { dice, customers, queues }
 }
 
+// The dice as they fell, and the generator that deals the rest.
 data Roll { dice: Dice, rng_after: Rng }
 
 fn roll_dice(take rng: Rng) -> Roll {

@@ -33,11 +33,11 @@ table peek_weight(dice_seen: Int) -> Int {
 
 // No die is likelier to be seen than another, so their order doesn't matter. That leaves 462 rolls
 // of the 46,656, and `weight` counts the orders of each.
-pub data Roll { dice: Dice, total: Total, weight: Int }
+pub data SortedRoll { dice: Dice, total: Total, weight: Int }
 
 pub const rolls = all_rolls()
 
-fn all_rolls() -> List<Roll> {
+fn all_rolls() -> List<SortedRoll> {
   // A die shows 1 until it's rolled, so the first of the sorted dice is always free to roll.
   var orders = Map<Dice, Int>()
   orders[[1; dice_count]] = 1
@@ -52,7 +52,7 @@ fn all_rolls() -> List<Roll> {
     }
   }
 
-  orders.map((faces, weight) => Roll { dice: faces, total: total_of(faces), weight })
+  orders.map((faces, weight) => SortedRoll { dice: faces, total: total_of(faces), weight })
 }
 
 // A lean that an insider can have. For each of `rolls`, it has the weight of the peeks that give

@@ -2,7 +2,7 @@
 import extra/term_ui as ui
 import extra/tui { Run }
 import ./book { Entry }
-import ./customer { Kind, Reason, growing_trades, is_strong }
+import ./customer { Kind, Reason, growing_trades, is_keen }
 import ./deal { Step, visit_count }
 import ./dice { Lean }
 import ./look {
@@ -101,7 +101,7 @@ fn insider_plan(lean: Lean, trades: Size, earlier: [Entry], entry: Entry) -> Pla
       and entry.offer.lots > last.offer.lots
   }
 
-  if not is_strong(lean) { return :too_near }
+  if not is_keen(lean) { return :too_near }
   previous = earlier.last_where(it => it.seat == entry.seat) else return :worth_paying
   if not previous.is_accepted { return :worth_paying }
   if trades > growing_trades { return :done_growing }
