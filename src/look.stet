@@ -5,7 +5,6 @@ import ./book { Offer, Side }
 import ./customer { Kind }
 import ./dice { Lean, par }
 import ./odds { Tenths }
-import ./verdict { Score }
 
 pub const faint = Style { dim: true }
 pub const strong = Style { bold: true }
@@ -33,22 +32,6 @@ pub fn signed(number: Int) -> Text {
 
 pub fn signed_tenths(amount: Tenths) -> Text {
   if amount > 0.0 { "+{amount}" } else { "{amount}" }
-}
-
-pub fn profit_text(profit: Int, rounds: Size) -> Text {
-  "{signed(profit)} after {rounds.with_noun("round", "rounds")}"
-}
-
-pub fn luck_text(score: Score) -> Text {
-  "Expected {signed_tenths(score.expected)}, luck {signed_tenths(score.luck())}"
-}
-
-pub fn mistakes_text(score: Score) -> Text {
-  match score.mistakes {
-    0 => "No mistakes"
-    1 => "1 mistake cost {score.cost}"
-    else => "{score.mistakes} mistakes cost {score.cost}"
-  }
 }
 
 pub fn money(amount: Int, width: Size = 0) -> Run {
@@ -93,6 +76,3 @@ pub fn box(title: Str, width: ui.Length = :fill, height: ui.Length = :fill, chil
 pub fn time_of_visit(visit: Size) -> Text { "{11 + visit / 6}:{visit % 6}0" }
 
 expect [signed_tenths(0.1), signed_tenths(0.0), signed_tenths(-0.8)] == ["+0.1", "0.0", "-0.8"]
-
-expect mistakes_text(Score { profit: 0, expected: 0.0, mistakes: 1, cost: 1.5 })
-  == "1 mistake cost 1.5"

@@ -7,10 +7,10 @@ import screen_io { ScreenIo }
 import terminal
 import extra/term_ui as ui
 import ./app { App }
-import ./look { luck_text, mistakes_text, profit_text }
 import ./odds
 import ./verdict { Score, add_up }
 import ./view
+import ./score_text { luck_text, mistakes_text, profit_text }
 
 // Why Are They Selling: accept or pass on offers to trade the total of six hidden dice.
 data Options {

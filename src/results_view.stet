@@ -9,11 +9,11 @@ import ./deal { visit_count }
 import ./dice { lean_of }
 import ./dice_view { die_names }
 import ./look {
-  bold, box, dim, estimate, guess_label, kind_label, line, mistakes_text, money, money_in_tenths,
-  plain,
+  bold, box, dim, estimate, guess_label, kind_label, line, money, money_in_tenths, plain,
 }
 import ./outcome { Outcome }
 import ./verdict { Score }
+import ./score_text { mistakes_text }
 
 pub fn summary(outcome: Outcome, score: Score) {
   box("Results", () => {

@@ -1,7 +1,8 @@
 // The sitting's score so far, in the words of the closing lines.
 import extra/term_ui as ui
-import ./look { faint, luck_text, mistakes_text, profit_text, strong }
+import ./look { faint, strong }
 import ./verdict { Score, add_up }
+import ./score_text { luck_text, mistakes_text, profit_text }
 
 // `is_round_pending` says that one more round counts already, but is still a secret.
 pub fn show(scores: [Score], is_round_pending: Bool) {
