@@ -16,16 +16,25 @@ import ./verdict { Verdict }
 pub const height = seat_count + 3
 
 // A cell has room for the longest offer and a space. In the replay, it has a mistake's mark too.
-const cell_width = 11
-const replay_cell_width = cell_width + 1
+table Board | has_seat_numbers: Bool | kind_title: Str | cell_width: Size | sum_title: Str {
+  trading   | true                   | "Guess"         | 11               | "Net"
+  replay    | false                  | "Was"           | 12               | "Made"
+}
+
+const name_width = 6
+const kind_width = 8
+const sum_width = 4
 
 data Cell { offer: Run, is_mistake: Bool = false }
+
+// What a board says of one customer. The board pads each part to its column.
+data Row { seat: Seat, name: Str, is_at_desk: Bool, kind: Run, cells: List<Cell>, sum: Run }
 
 pub fn show(current: Round, guesses: Guesses) {
   record = current.book.entries
   waiting = current.visit()
   box("Board", height: :fixed(height), () => {
-    heading("  Who", "Guess", "Net", cell_width)
+    Board.trading.heading()
     for seat in 0..seat_count {
       own = record.filter(entry => entry.seat == seat)
       var cells = own.map(entry => Cell { offer: answered_offer(entry) })
@@ -36,8 +45,14 @@ pub fn show(current: Round, guesses: Guesses) {
       net = own
         .filter(entry => entry.is_accepted)
         .sum(entry => entry.offer.side.sign * entry.offer.lots)
-      who = name_label("{seat + 1} {current.name(seat)}".pad_end(8), waiting?.seat == seat)
-      row(who, guess_label(guesses[seat]), cells, plain(signed(net).pad_start(4)), cell_width)
+      Board.trading.row(Row {
+        seat,
+        name: current.name(seat),
+        is_at_desk: waiting?.seat == seat,
+        kind: guess_label(guesses[seat]),
+        cells,
+        sum: plain(signed(net)),
+      })
     }
   })
 }
@@ -47,7 +62,7 @@ pub fn show(current: Round, guesses: Guesses) {
 pub fn show_replay(outcome: Outcome, step: Step, verdicts: [Verdict]) {
   latest = outcome.book.entries[step]
   between_rules("Board · {mistake_mark.text} marks a mistake", () => {
-    heading(" Who", "Was", "Made", replay_cell_width)
+    Board.replay.heading()
     for seat, person in outcome.deal.customers {
       earlier = verdicts[..step].filter(verdict => verdict.entry.seat == seat)
       var cells = earlier.map(verdict => judged_cell(verdict))
@@ -55,9 +70,14 @@ pub fn show_replay(outcome: Outcome, step: Step, verdicts: [Verdict]) {
         cells.push(judged_cell(verdicts[step], is_highlighted: true))
       }
 
-      who = name_label(" {person.name}".pad_end(7), latest.seat == seat)
-      earned = money(outcome.earned_from_seat(seat, step + 1), 4)
-      row(who, kind_label(person.motive.kind()), cells, earned, replay_cell_width)
+      Board.replay.row(Row {
+        seat,
+        name: person.name,
+        is_at_desk: latest.seat == seat,
+        kind: kind_label(person.motive.kind()),
+        cells,
+        sum: money(outcome.earned_from_seat(seat, step + 1)),
+      })
     }
   })
 }
@@ -78,24 +98,34 @@ fn between_rules(title: Str, children: fn()) {
   })
 }
 
-fn heading(who: Str, kind: Str, last: Str, width: Size) {
-  hours = List.filled_by(hour_count, hour => " {time_of_visit(hour * seat_count)}".pad_end(width))
-  line([dim("{who}   {kind.pad_end(8)} {hours.join("")}{last.pad_start(4)}")])
+fn Board.heading(self) {
+  who = @name_column(" ", "Who")
+  hours = List
+    .filled_by(hour_count, hour => " {time_of_visit(hour * seat_count)}".pad_end(@cell_width))
+    .join("")
+  line([dim("{who}{@kind_title.pad_end(kind_width)} {hours}{@sum_title.pad_start(sum_width)}")])
 }
 
-fn name_label(text: Str, is_at_desk: Bool) -> Run {
-  Run { text, style: Style { bold: is_at_desk } }
-}
+fn Board.row(self, row: Row) {
+  who = Run {
+    text: @name_column("{row.seat + 1}", row.name),
+    style: Style { bold: row.is_at_desk },
+  }
 
-fn row(who: Run, kind: Run, cells: [Cell], last: Run, width: Size) {
+  kind = Run { text: row.kind.text.pad_end(kind_width), style: row.kind.style }
   var runs: List<Run> = [who, kind, plain(" ")]
-  for cell in cells {
+  for cell in row.cells {
     mark = if cell.is_mistake { mistake_mark } else { plain("") }
-    padding = " ".repeat(width - 1 - cell.offer.text.char_count() - mark.text.char_count())
+    padding = " ".repeat(@cell_width - 1 - cell.offer.text.char_count() - mark.text.char_count())
     runs.extend([cell.offer, mark, plain(" {padding}")])
   }
 
-  line(runs + [plain(" ".repeat((hour_count - cells.size) * width)), last])
+  later_hours = plain(" ".repeat((hour_count - row.cells.size) * @cell_width))
+  line(runs + [later_hours, Run { text: row.sum.text.pad_start(sum_width), style: row.sum.style }])
+}
+
+fn Board.name_column(self, seat_number: Str, name: Str) -> Text {
+  "{if @has_seat_numbers { seat_number } else { "" }} {name.pad_end(name_width)}"
 }
 
 fn judged_cell(verdict: Verdict, is_highlighted: Bool = false) -> Cell {
