@@ -5,8 +5,8 @@ import ./app { Guesses }
 import ./book { Entry, Seat, seat_count }
 import ./deal { Step, hour_count }
 import ./look {
-  box, dim, eagerness_marks, guess_label, kind_label, line, mistake_mark, money, plain, side_style,
-  signed, time_of_visit,
+  box, dim, eagerness_marks, guess_label, kind_label, kind_width, line, mistake_mark, money, plain,
+  side_style, signed, time_of_visit,
 }
 import ./outcome { Outcome }
 import ./round { Round }
@@ -22,13 +22,12 @@ table Board | has_seat_numbers: Bool | kind_title: Str | cell_width: Size | sum_
 }
 
 const name_width = 6
-const kind_width = 8
 const sum_width = 4
 
 data Cell { offer: Run, is_mistake: Bool = false }
 
-// What a board says of one customer. The board pads each part to its column.
-data Row { seat: Seat, name: Str, is_at_desk: Bool, kind: Run, cells: List<Cell>, sum: Run }
+// What a board says of one customer. The board puts each part in its column.
+data Row { seat: Seat, name: Str, is_at_desk: Bool, kind: Run, cells: List<Cell>, sum: Int }
 
 pub fn show(current: Round, guesses: Guesses) {
   record = current.book.entries
@@ -51,7 +50,7 @@ pub fn show(current: Round, guesses: Guesses) {
         is_at_desk: waiting?.seat == seat,
         kind: guess_label(guesses[seat]),
         cells,
-        sum: plain(signed(net)),
+        sum: net,
       })
     }
   })
@@ -76,7 +75,7 @@ pub fn show_replay(outcome: Outcome, step: Step, verdicts: [Verdict]) {
         is_at_desk: latest.seat == seat,
         kind: kind_label(person.motive.kind()),
         cells,
-        sum: money(outcome.earned_from_seat(seat, step + 1)),
+        sum: outcome.earned_from_seat(seat, step + 1),
       })
     }
   })
@@ -112,8 +111,7 @@ fn Board.row(self, row: Row) {
     style: Style { bold: row.is_at_desk },
   }
 
-  kind = Run { text: row.kind.text.pad_end(kind_width), style: row.kind.style }
-  var runs: List<Run> = [who, kind, plain(" ")]
+  var runs: List<Run> = [who, row.kind, plain(" ")]
   for cell in row.cells {
     mark = if cell.is_mistake { mistake_mark } else { plain("") }
     padding = " ".repeat(@cell_width - 1 - cell.offer.text.char_count() - mark.text.char_count())
@@ -121,11 +119,19 @@ fn Board.row(self, row: Row) {
   }
 
   later_hours = plain(" ".repeat((hour_count - row.cells.size) * @cell_width))
-  line(runs + [later_hours, Run { text: row.sum.text.pad_start(sum_width), style: row.sum.style }])
+  line(runs + [later_hours, @sum_column(row.sum)])
 }
 
 fn Board.name_column(self, seat_number: Str, name: Str) -> Text {
   "{if @has_seat_numbers { seat_number } else { "" }} {name.pad_end(name_width)}"
+}
+
+// While trading, the sum is of lots. In the replay it's of money, and so has a color.
+fn Board.sum_column(self, sum: Int) -> Run {
+  match self {
+    :trading => plain(signed(sum).pad_start(sum_width))
+    :replay => money(sum, sum_width)
+  }
 }
 
 fn judged_cell(verdict: Verdict, is_highlighted: Bool = false) -> Cell {

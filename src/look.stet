@@ -46,12 +46,15 @@ fn gain_style(gain: Int) -> Style {
   Style { color: if gain > 0 { :green } else if gain < 0 { :red } else { :usual } }
 }
 
-pub fn kind_label(kind: Kind, width: Size = 8) -> Run {
+// Room for the longest name of a kind.
+pub const kind_width = 8
+
+pub fn kind_label(kind: Kind, width: Size = kind_width) -> Run {
   Run { text: kind.name.pad_end(width), style: kind_style(kind) }
 }
 
 pub fn guess_label(guess: Kind?) -> Run {
-  if guess is some(kind) { kind_label(kind) } else { dim("-".pad_end(8)) }
+  if guess is some(kind) { kind_label(kind) } else { dim("-".pad_end(kind_width)) }
 }
 
 // The total that someone expects, such as "15.5".

@@ -74,9 +74,8 @@ fn insider_fit(own_visits: [Visit], own_record: [Entry]) -> List<Int> {
   for insight in priors.insights {
     var ways = 1
     for at, visit in own_visits {
-      if ways > 0 {
-        ways *= moods_giving(visit.offer, insider_reason(insight.lean, own_record[..at]))
-      }
+      ways *= moods_giving(visit.offer, insider_reason(insight.lean, own_record[..at]))
+      if ways == 0 { break }
     }
 
     if ways == 0 { continue }
