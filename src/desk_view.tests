@@ -38,3 +38,24 @@ test "an insider who expects 21 asks for better than that, and has no mark of ea
   row = results.lines().first_where(it => it.contains(" Samir - insider ")) else panic("no row")
   expect row.replace("· ", "").contains(" insider 2 6 1 5 expected 21 ")
 }
+
+const desk_in_readme: Text = """
+  ╭ 11:30 · Offer 4 of 30 ────────────────────╮
+  │ Ada wants to SELL 3 at 18 !!!             │
+  │ “I'm practically giving them away.”       │
+  │ First visit.                              │
+  │                                           │
+  │ If total is    13    17    21    25    29 │
+  │ Accept        -17    +3   +23   +43   +63 │
+  │ Pass           -2    +6   +14   +22   +30 │
+  ╰───────────────────────────────────────────╯
+  """
+
+test "the example in README.md has the desk that it shows, and Ada's dice" {
+  var player = Player.new(2)
+  rows = player.press("yyy").lines()
+  for at, row in desk_in_readme.lines() { expect rows[4 + at].starts_with(row) }
+
+  results = squeezed(player.press(to_results("y".repeat(27))))
+  expect results.contains(" = 16 ") and results.contains(" Ada - insider 4 1 · · · 1 ")
+}

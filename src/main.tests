@@ -340,6 +340,17 @@ test "a seed can be negative" {
       + "Expected +93.2, luck +85.8. No mistakes.\n"
 }
 
+test "the example in README.md prints the closing lines that it shows" {
+  run_as_written()
+  sit_down(2, "yyy")
+  Stdin.after(2s, to_results("y".repeat(27)))
+  Stdin.after(3s, "q")
+  expect main() == 0
+  expect closing_lines()
+    == "-57 after 1 round. For the same deals: --seed 2\n"
+      + "Expected +14.5, luck -71.5. 16 mistakes cost 92.0.\n"
+}
+
 test "a seed has to be a number" {
   Env.arguments = ["--seed", "lucky"]
   expect main() == 2
